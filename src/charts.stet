@@ -1,0 +1,17 @@
+// A chart gives the magnitudes of the steady stars around one variable star.
+import ./magnitudes { Magnitude }
+import ./names { Name }
+
+// Each comparison star's magnitude, by its label on the chart.
+pub type Comparisons = Map<Name, Magnitude> where it.size <= 500, "can have at most 500 stars"
+
+pub type Revision = Int where it >= 1
+
+// One revision of a chart.
+pub data Chart {
+  star: Name,
+  revision: Revision,
+  comparisons: Comparisons,
+  reviewer: Text,
+  published_at: Moment,
+}
