@@ -1,13 +1,21 @@
 // The routes that publish and show charts.
+import error
 import json { Json }
 import server/http { Created, Reply, Request, Response }
 import server/verbs { Verbs }
-import ./access { Reviewer }
-import ./charts { Chart, Comparisons }
+import ./access { Observer, Reviewer }
+import ./charts { Chart, Comparisons, Revision }
 import ./names { Name }
+import ./paging { PageSize }
 import ./state { database }
 
-pub fn add_routes(edit router: http.Router<Text>) { router.write("POST /charts", create) }
+pub fn add_routes(edit router: http.Router<Text>) {
+  router.write("POST /charts", create)
+  router.read("GET /charts", list)
+  router.read("GET /charts/:name", show)
+  router.write("POST /charts/:name/revisions", revise)
+  router.read("GET /charts/:name/revisions/:revision", show_revision)
+}
 
 data ChartView is Json {
   name: Text,
@@ -29,5 +37,33 @@ fn create(caller: Reviewer, request: Request, new: NewChart) -> Response {
   database.write(request, caller, (state, tx) => {
     chart = state.add_chart(tx, new.name, new.star, new.comparisons)
     Created(view(new.name, chart)).respond()
+  })
+}
+
+data NewRevision is Json { based_on: Revision, comparisons: Comparisons }
+
+fn revise(caller: Reviewer, request: Request, name: Str, new: NewRevision) -> Response {
+  database.write(request, caller, (state, tx) => {
+    chart = state.revise_chart(tx, name, new.based_on, new.comparisons)
+    Created(view(name, chart)).respond()
+  })
+}
+
+fn show(_: Observer, request: Request, name: Str) -> ChartView {
+  database.read(request, state => view(name, error.found(state.charts.get(name))))
+}
+
+fn show_revision(_: Observer, request: Request, name: Str, revision: Int) -> ChartView {
+  database.read(request, state => view(name, error.found(state.chart_at(name, revision))))
+}
+
+data WantedCharts is http.Query { cursor: Text = "", limit: PageSize = paging.usual_size }
+data ChartsPage { charts: List<ChartView>, next: Text? }
+ChartsPage is Json { writes_null = true }
+
+fn list(_: Observer, request: Request, wanted: WantedCharts) -> ChartsPage {
+  database.read(request, state => {
+    page = state.charts.all().page(wanted.cursor, wanted.limit, (name, chart) => view(name, chart))
+    ChartsPage { charts: page.items, next: page.next }
   })
 }

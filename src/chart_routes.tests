@@ -1,5 +1,6 @@
+import tasks
 import server/scenarios { anonymous, kill, start }
-import ./scenes { add_usual_chart, client, post_chart, with_server }
+import ./scenes { add_usual_chart, client, post_chart, post_revision, with_server }
 
 with scenarios
 
@@ -43,5 +44,63 @@ test "a chart with a bad comparison star is refused" {
     ] {
       expect post_chart("rita", "X1", "SS Cyg", comparisons).status() == 400
     }
+  })
+}
+
+test "a revision replaces the comparison stars, and the earlier one can still be read" {
+  with_server(() => {
+    add_usual_chart()
+    ann = client("ann")
+    first = ann.get("/charts/X1").body
+    second = post_revision("rex", "X1", 1, `{"A":8.2,"D":10}`)
+    expect second.status() == 201
+    expect second.json_at("comparisons") == `{"A":8.200,"D":10.000}`
+    expect second.int_at("revision") == 2 and second.text_at("reviewer") == "rex"
+
+    expect ann.get("/charts/X1").body == second.body
+    expect ann.get("/charts/X1/revisions/1").body == first
+    expect ann.get("/charts/X1/revisions/2").body == second.body
+    for path in ["/charts/X1/revisions/0", "/charts/X1/revisions/3", "/charts/X2"] {
+      expect ann.get(path).status() == 404
+    }
+  })
+}
+
+test "a revision needs a reviewer, a chart and that chart's latest revision" {
+  with_server(() => {
+    add_usual_chart()
+    expect post_revision("ann", "X1", 1, `{"A":1}`).status() == 403
+    expect post_revision("rita", "X2", 1, `{"A":1}`).status() == 404
+    expect post_revision("rita", "X1", 2, `{"A":1}`).text_at("error") == "stale_revision"
+    expect client("ann").get("/charts/X1").int_at("revision") == 1
+  })
+}
+
+test "when two reviewers revise a chart at once, one of them is refused" {
+  with_server(() => {
+    add_usual_chart()
+    replies = simulate(only: [], () => {
+      tasks.map_index(2, i => post_revision(["rita", "rex"][i], "X1", 1, "\{\"A\":{i}}"))
+    })
+
+    expect replies.map(reply => reply.status()).sorted() == [201, 409]
+    expect replies.first_where(reply => reply.status() == 201)?.body
+      == client("ann").get("/charts/X1").body
+  })
+}
+
+test "charts are listed by name, in pages" {
+  with_server(() => {
+    for name in ["c", "a", "δ b"] {
+      expect post_chart("rita", name, "Mira", `{}`).status() == 201
+    }
+
+    ann = client("ann")
+    first = ann.get("/charts?limit=2")
+    expect first.text_at("charts.0.name") == "a" and first.text_at("charts.1.name") == "c"
+
+    second = ann.get("/charts?limit=2&cursor={first.text_at("next")}")
+    expect second.int_at("charts.size") == 1 and second.json_at("next") == "null"
+    expect second.json_at("charts.0") == ann.get("/charts/%CE%B4%20b").body
   })
 }

@@ -29,3 +29,8 @@ pub fn post_chart(by: Str, name: Str, star: Str, comparisons: Str) -> Reply {
 pub fn add_usual_chart() {
   expect post_chart("rita", "X1", "SS Cyg", `{"A":8,"B":9,"C":11.5}`).status() == 201
 }
+
+pub fn post_revision(by: Str, chart: Str, based_on: Int, comparisons: Str) -> Reply {
+  body = "\{\"based_on\":{based_on},\"comparisons\":{comparisons}}"
+  client(by).post("/charts/{chart}/revisions", body)
+}
