@@ -1,5 +1,6 @@
 // Helpers for tests that run the real server on a simulated network, disk and clock. A scene begins
 // on 2027-03-01, just after 09:00 UTC.
+import json
 import server/scenarios { Reply, TestClient, as_user }
 import ./main
 
@@ -33,4 +34,29 @@ pub fn add_usual_chart() {
 pub fn post_revision(by: Str, chart: Str, based_on: Int, comparisons: Str) -> Reply {
   body = "\{\"based_on\":{based_on},\"comparisons\":{comparisons}}"
   client(by).post("/charts/{chart}/revisions", body)
+}
+
+pub fn between(from: Str, to: Str, fraction: Str) -> Text {
+  "\{\"kind\":\"between\",\"from\":\"{from}\",\"to\":\"{to}\",\"fraction\":{fraction}}"
+}
+
+pub fn fainter_than(comparison: Str) -> Text {
+  json.object().put("kind", "fainter_than").put("comparison", comparison).finish()
+}
+
+pub const last_evening = "2027-02-28T21:00:00.000Z"
+
+pub fn report_json(reading: Str, at: Str = last_evening, chart: Str = "X1") -> Text {
+  "\{\"chart\":\"{chart}\",\"observed_at\":\"{at}\",\"reading\":{reading}}"
+}
+
+pub fn post_report(by: Str, reading: Str, at: Str = last_evening, chart: Str = "X1") -> Reply {
+  client(by).post("/estimates", report_json(reading, at, chart))
+}
+
+// Logs a report that has to be accepted, and returns its estimate's id.
+pub fn log_report(by: Str, reading: Str, at: Str = last_evening, chart: Str = "X1") -> Text {
+  reply = post_report(by, reading, at, chart)
+  expect reply.status() == 201
+  reply.text_at("id")
 }

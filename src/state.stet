@@ -4,6 +4,7 @@ import server/saved_state { Tx }
 import server/store
 import ./access
 import ./charts { Chart, Comparisons }
+import ./estimates { Computed, Estimate, EstimateIndexes, Report }
 import ./names { Name }
 
 pub type State {
@@ -12,6 +13,10 @@ pub type State {
 
   // The revisions that those have replaced, by the chart's name and the revision's number.
   pub readonly superseded: store.Table<(Text, Int), Chart> = store.Table(),
+
+  // By the estimate's id.
+  pub readonly estimates: store.Table<Text, Estimate, store.InMemory, EstimateIndexes> =
+    store.Table(),
 }
 
 pub State is store.Tables
@@ -20,7 +25,8 @@ pub const database = saved_state.Database<State>.new()
 
 pub State is saved_state.Stored {
   fn rules(before: State, after: State, edit tx: Tx) {
-    State { charts, superseded } = after  // A new table won't compile until it's listed here.
+    // A new table won't compile until it's listed here.
+    State { charts, superseded, estimates } = after
 
     by_reviewer = charts.all_changes(before.charts, (_, _, _) => tx.role >= access.reviewer_role)
     tx.guard_rule("only a reviewer changes a chart", by_reviewer)
@@ -39,8 +45,30 @@ pub State is saved_state.Stored {
     history_is_fixed = superseded.all_old_rows(before.superseded, _ => false)
     kept_history = tx.keeps_rule("a superseded revision never changes", history_is_fixed)
     proved require kept_history
+
+    reports_are_fixed = estimates.all_old_rows(before.estimates, _ => false)
+    kept_reports = tx.keeps_rule("a saved estimate never changes", reports_are_fixed)
+    proved require kept_reports
+
+    by_observer =
+      estimates.all_new_values(before.estimates, row => row.observer, id => id == tx.user_id)
+    kept_by_observer = tx.keeps_rule("an estimate names whoever logged it", by_observer)
+    proved require kept_by_observer
+
+    fits_chart = estimates.all_changes(before.estimates, (_, _, new_estimate) => {
+      estimate = new_estimate else return true
+      charts.get(estimate.report.chart) is some(chart)
+        and estimate.star == chart.star
+        and estimate.first == estimate.report.computed_on(chart)
+        and estimate.first.brightness is not :orphaned
+    })
+
+    kept_fits_chart = tx.keeps_rule("an estimate's first result is from its chart", fits_chart)
+    proved require kept_fits_chart
   }
 }
+
+// ## Charts
 
 pub fn State.add_chart(
   edit self,
@@ -92,4 +120,56 @@ pub fn State.revise_chart(
 pub fn State.chart_at(self, name: Str, revision: Int) -> Chart? {
   latest = try @charts.get(name)
   if latest.revision == revision { latest } else { @superseded.get((name, revision)) }
+}
+
+// ## Estimates
+
+// An observer's clock may be this far ahead of the server's.
+const clock_allowance = 5m
+
+// This is twice what the most prolific visual observers have logged in a lifetime.
+const estimates_per_observer = 1_000_000
+
+pub fn State.log_estimate(
+  edit self,
+  tx: Tx,
+  id: Str,
+  report: Report,
+  quota: Int = estimates_per_observer,
+) -> Estimate {
+  claim if succeeds { @estimates.row(id) == result and result.report == report }
+
+  if report.observed_at > tx.now + clock_allowance {
+    fail error.new(422, "The observation's time is in the future.", code: "in_the_future")
+  }
+
+  chart = @charts.get(report.chart)
+    else fail error.new(422, "No chart has that name.", code: "unknown_chart")
+
+  first = report.computed_on(chart)
+  if first.brightness is :orphaned {
+    fail error.new(
+      422,
+      "A comparison star isn't on the chart's latest revision.",
+      code: "unknown_comparison",
+    )
+  }
+
+  if @estimates.count_by(it => it.observer, tx.user_id) >= quota {
+    fail error.conflict("You have logged as many estimates as you may.", code: "over_quota")
+  }
+
+  estimate = Estimate { star: chart.star, observer: tx.user_id, logged_at: tx.now, report, first }
+  @estimates.insert(id, estimate)
+  estimate
+}
+
+// What a saved report comes to on the latest revision of its chart.
+pub fn State.current(self, report: Report) -> Computed {
+  claim @charts.row(report.chart) is some(chart)
+    and result.revision == chart.revision
+    and result.brightness == report.reading.brightness(chart.comparisons)
+
+  @charts.read(report.chart, chart => report.computed_on(chart))
+    else panic("the rules keep every estimate's chart")
 }

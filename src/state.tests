@@ -1,17 +1,33 @@
 // These tests break each rule in `State.rules` on purpose. The routes never do, so nothing else
 // would notice if a rule were weakened or removed.
 import ./magnitudes { Magnitude }
+import ./readings { FainterThan }
 
 fn sample_chart(revision: Int) -> Chart {
   comparisons = Map<Name, Magnitude>.of_pairs([("A", 8), ("B", 9)])
   Chart { star: "SS Cyg", revision, comparisons, reviewer: "rita", published_at: Moment.epoch() }
 }
 
-// Returns the rule that this edit breaks, starting from a State in which X1 has been revised once.
+// Ann's estimate on revision 2 of X1.
+fn sample_estimate() -> Estimate {
+  reading = FainterThan { comparison: "B" }
+  report = Report { chart: "X1", observed_at: Moment.epoch(), reading: :fainter_than(reading) }
+  first = Computed { revision: 2, brightness: :limit(9) }
+  Estimate { star: "SS Cyg", observer: "ann", logged_at: Moment.epoch(), report, first }
+}
+
+// X1 has been revised once, and has one estimate.
+fn sample_state() -> State {
+  var state = State {}
+  state.superseded.insert(("X1", 1), sample_chart(1))
+  state.charts.insert("X1", sample_chart(2))
+  state.estimates.insert("e1", sample_estimate())
+  state
+}
+
+// Returns the rule that this edit to the sample State breaks.
 fn broken_rule(user: Str, role: Int, make_edit: fn(edit State)) -> Text? {
-  var before = State {}
-  before.superseded.insert(("X1", 1), sample_chart(1))
-  before.charts.insert("X1", sample_chart(2))
+  before = sample_state()
   var after = copy before, tx = saved_state.fake_tx(user, Moment.epoch(), role)
   make_edit(edit after)
   saved_state.run_rules(before, after, edit tx)
@@ -43,4 +59,46 @@ test "a superseded revision never changes" {
   rule = "a superseded revision never changes"
   expect broken_rule("rita", 1, state => state.superseded.remove(("X1", 1))) == rule
   expect broken_rule("rita", 1, state => state.superseded.put(("X1", 1), sample_chart(2))) == rule
+}
+
+test "a saved estimate never changes" {
+  rule = "a saved estimate never changes"
+  expect broken_rule("ann", 0, state => state.estimates.remove("e1")) == rule
+
+  var moved = sample_estimate()
+  moved.report.observed_at -= 1h
+  expect broken_rule("ann", 0, state => state.estimates.put("e1", moved)) == rule
+}
+
+test "an estimate names whoever logged it" {
+  expect broken_rule("ann", 0, state => state.estimates.insert("e2", sample_estimate())) is none
+  expect broken_rule("bo", 0, state => state.estimates.insert("e2", sample_estimate()))
+    == "an estimate names whoever logged it"
+}
+
+test "an estimate's first result is from its chart" {
+  var estimate = sample_estimate()
+  match each(0..5) {
+    0 => estimate.star = "Mira"
+    1 => estimate.report.chart = "X2"
+    2 => estimate.first.revision = 1
+    3 => estimate.first.brightness = :measured(9)
+    else => {
+      estimate.report.reading = :fainter_than(FainterThan { comparison: "Z" })
+      estimate.first.brightness = :orphaned
+    }
+  }
+
+  expect broken_rule("ann", 0, state => state.estimates.insert("e2", estimate))
+    == "an estimate's first result is from its chart"
+}
+
+test "each observer has a quota of their own" {
+  var state = sample_state()
+  report = sample_estimate().report
+  (ann, bo) =
+    (saved_state.fake_tx("ann", Moment.epoch()), saved_state.fake_tx("bo", Moment.epoch()))
+  _ = state.log_estimate(ann, "e2", report, quota: 2)
+  expect state.log_estimate(ann, "e3", report, quota: 2) fails error.Error { status: 409, .. }
+  expect state.log_estimate(bo, "e3", report, quota: 2).observer == "bo"
 }

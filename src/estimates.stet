@@ -1,0 +1,29 @@
+// An estimate is an observer's report, as the logbook saves it.
+import json { Json }
+import server/store
+import ./charts { Chart, Revision }
+import ./names { Name }
+import ./readings { Brightness, Reading }
+
+// The bounds are in seconds, and keep every observation's night within the calendar.
+pub type ObservedAt = Moment
+  where -62_135_596_800 <= it.seconds() < 253_402_300_800, "must be in the years 1 to 9999"
+
+pub data Report is Json { chart: Name, observed_at: ObservedAt, reading: Reading }
+
+// What a report comes to on one revision of its chart.
+pub data Computed { revision: Revision, brightness: Brightness }
+
+pub fn Report.computed_on(self, chart: Chart) -> Computed {
+  Computed { revision: chart.revision, brightness: @reading.brightness(chart.comparisons) }
+}
+
+// Only the first result is saved. The current one is computed from the chart whenever it's read, so
+// a revision takes effect on all of its estimates at once, however many there are.
+pub data Estimate { star: Name, observer: Text, logged_at: Moment, report: Report, first: Computed }
+
+pub data EstimateIndexes { observer: store.Index<Text> }
+
+pub EstimateIndexes is store.Indexes<Text, Estimate> {
+  fn add_keys(edit self, _id: Text, estimate: Estimate) { @observer.add(estimate.observer) }
+}
