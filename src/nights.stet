@@ -1,0 +1,73 @@
+// Which night an observation belongs to, and what a night's estimates add up to.
+import time { Date }
+import ./estimates { ObservedAt }
+import ./magnitudes { Magnitude, Thousandths }
+import ./readings { Brightness }
+
+// A night runs from noon UTC to the next, as a Julian day does, and is named by its first date.
+pub fn start_of(night: Date) -> Moment {
+  claim result - night.start_of_day() == 12h
+
+  night.start_of_day() + 12h
+}
+
+// This moment is the first that's in the next night.
+pub fn end_of(night: Date) -> Moment { start_of(night) + 24h }
+
+pub fn night_of(at: ObservedAt) -> Date {
+  claim start_of(result) <= at < end_of(result)
+
+  Date.from_day_number((at - 12h).seconds().floor_div(24h.seconds()))
+}
+
+pub proof fn nights_do_not_overlap(at: ObservedAt, night: Date) {
+  require start_of(night) <= at < end_of(night)
+  claim night_of(at) == night
+}
+
+// The counts are of the night's estimates of each kind.
+pub data Summary { average: Magnitude?, measured: Int, limits: Int, orphaned: Int }
+
+spec fn measured_total(estimates: [Brightness]) -> Int {
+  estimates.sum(each => if each is :measured(magnitude) { magnitude.units } else { 0 })
+}
+
+// The average is rounded to the nearest thousandth, and a tie to the fainter one.
+pub fn summarize(estimates: [Brightness]) -> Summary {
+  claim result.measured == estimates.count(each => each is :measured(_))
+  claim result.limits == estimates.count(each => each is :limit(_))
+  claim result.orphaned == estimates.count(each => each is :orphaned)
+  claim (result.average is none) == (result.measured == 0)
+  claim if result.average is some(average) {
+    -result.measured
+      < 2 * (average.units * result.measured - measured_total(estimates))
+      <= result.measured
+  }
+
+  var total = 0, measured = 0, limits = 0, orphaned = 0
+  for estimate in estimates {
+    match estimate {
+      :measured(magnitude) => {
+        total += magnitude.units
+        measured += 1
+      }
+      :limit(_) => limits += 1
+      :orphaned => orphaned += 1
+    }
+  }
+
+  if measured == 0 { return Summary { average: none, measured, limits, orphaned } }
+
+  average = Thousandths.units((2 * total + measured).floor_div(2 * measured))
+  Summary { average, measured, limits, orphaned }
+}
+
+// Nobody's failure to see a star can move its average, or give it one.
+pub proof fn limits_leave_the_average_alone(estimates: [Brightness], at: Size) {
+  require at < estimates.size and estimates[at] is :limit(_)
+  claim if summarize(estimates) returns with_it {
+    if summarize(estimates[..at] + estimates[at + 1..]) returns without_it {
+      with_it.average == without_it.average
+    }
+  }
+}
