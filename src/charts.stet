@@ -1,4 +1,5 @@
 // A chart gives the magnitudes of the steady stars around one variable star.
+import server/store
 import ./magnitudes { Magnitude }
 import ./names { Name }
 
@@ -14,4 +15,10 @@ pub data Chart {
   comparisons: Comparisons,
   reviewer: Text,
   published_at: Moment,
+}
+
+pub data ChartIndexes { star: store.Index<Text> }
+
+pub ChartIndexes is store.Indexes<Text, Chart> {
+  fn add_keys(edit self, _name: Text, chart: Chart) { @star.add(chart.star) }
 }

@@ -1,16 +1,20 @@
 // The routes that log and show estimates.
 import error
 import json { Json }
+import time { Date }
 import server/http { Created, Reply, Request, Response }
 import server/verbs { Verbs }
 import ./access { Observer }
 import ./estimates { Computed, Estimate, Report }
 import ./magnitudes { Magnitude }
+import ./nights
+import ./paging { PageSize }
 import ./state { database, State }
 
 pub fn add_routes(edit router: http.Router<Text>) {
   router.write("POST /estimates", create)
   router.read("GET /estimates/:id", show)
+  router.read("GET /stars/:star/estimates", list)
 }
 
 type Status = measured | limit | orphaned
@@ -39,6 +43,7 @@ data EstimateView is Json {
   star: Text,
   observer: Text,
   logged_at: Moment,
+  night: Date,
   report: Report,
   first: ComputedView,
   current: ComputedView,
@@ -46,8 +51,16 @@ data EstimateView is Json {
 
 fn view(state: State, id: Str, estimate: Estimate) -> EstimateView {
   Estimate { star, observer, logged_at, report, first } = estimate
-  current = computed_view(state.current(report))
-  EstimateView { id, star, observer, logged_at, report, first: computed_view(first), current }
+  EstimateView {
+    id,
+    star,
+    observer,
+    logged_at,
+    night: nights.night_of(report.observed_at),
+    report,
+    first: computed_view(first),
+    current: computed_view(state.current(report)),
+  }
 }
 
 fn create(caller: Observer, request: Request, report: Report) -> Response {
@@ -60,4 +73,25 @@ fn create(caller: Observer, request: Request, report: Report) -> Response {
 
 fn show(_: Observer, request: Request, id: Str) -> EstimateView {
   database.read(request, state => view(state, id, error.found(state.estimates.get(id))))
+}
+
+// `from` and `to` are nights, and both are included.
+data WantedEstimates is http.Query {
+  from: Date = nights.earliest,
+  to: Date = nights.latest,
+  cursor: Text = "",
+  limit: PageSize = paging.usual_size,
+}
+
+data EstimatesPage { estimates: List<EstimateView>, next: Text? }
+EstimatesPage is Json { writes_null = true }
+
+fn list(_: Observer, request: Request, star: Str, wanted: WantedEstimates) -> EstimatesPage {
+  database.read(request, state => {
+    state.check_star_exists(star)
+    page = state.estimates_of(star, wanted.from, wanted.to)
+      .page(wanted.cursor, wanted.limit, (id, estimate) => view(state, id, estimate))
+
+    EstimatesPage { estimates: page.items, next: page.next }
+  })
 }

@@ -1,7 +1,7 @@
 import server/scenarios
 import ./scenes {
-  add_usual_chart, between, client, fainter_than, log_report, post_report, post_revision,
-  report_json, with_server,
+  add_usual_chart, between, client, fainter_than, log_report, post_chart, post_report,
+  post_revision, report_json, with_server,
 }
 
 with scenarios
@@ -87,5 +87,44 @@ test "a report's time keeps its instant, and can't be in the future" {
       == "in_the_future"
     expect post_report("ann", reading, at: "2027-02-28T21:00:00").status() == 400
     expect post_report("ann", reading, at: "0000-01-01T00:00:00Z").status() == 400
+  })
+}
+
+fn listed_ids(reply: scenarios.Reply) -> List<Text> {
+  List.filled_by(reply.int_at("estimates.size"), i => reply.text_at("estimates.{i}.id"))
+}
+
+test "a star's estimates are listed in the order they were observed, by night and in pages" {
+  with_server(() => {
+    add_usual_chart()
+    expect post_chart("rita", "X2", "SS Cyg 2", `{"A":3}`).status() == 201
+    reading = fainter_than("A")
+    _ = log_report("ann", reading, chart: "X2")
+    late = log_report("ann", reading, at: "2027-02-02T12:00:00Z")
+    early = log_report("bo", reading, at: "1896-12-11T20:00:00Z")
+    middle = log_report("ann", reading, at: "2027-02-02T11:59:59Z")
+
+    (ann, path) = (client("ann"), "/stars/SS%20Cyg/estimates")
+    expect listed_ids(ann.get(path)) == [early, middle, late]
+    expect ann.get(path).text_at("estimates.1.night") == "2027-02-01"
+    expect listed_ids(ann.get("{path}?from=2027-02-01&to=2027-02-01")) == [middle]
+    expect listed_ids(ann.get("{path}?from=2027-02-02&to=2027-02-01")).is_empty()
+    expect ann.get("{path}?from=2027-02-30").status() == 400
+    expect ann.get("/stars/ss%20cyg/estimates").status() == 404
+
+    first = ann.get("{path}?limit=2")
+    second = ann.get("{path}?limit=2&cursor={first.text_at("next")}")
+    expect listed_ids(first) == [early, middle] and listed_ids(second) == [late]
+    expect second.json_at("next") == "null"
+  })
+}
+
+test "a page may end between two estimates that have the same time" {
+  with_server(() => {
+    add_usual_chart()
+    ids = List.filled_by(2, _ => log_report("ann", fainter_than("A")))
+    first = client("ann").get("/stars/SS%20Cyg/estimates?limit=1")
+    second = client("ann").get("/stars/SS%20Cyg/estimates?cursor={first.text_at("next")}")
+    expect (listed_ids(first) + listed_ids(second)).sorted() == ids.sorted()
   })
 }

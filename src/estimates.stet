@@ -22,8 +22,11 @@ pub fn Report.computed_on(self, chart: Chart) -> Computed {
 // a revision takes effect on all of its estimates at once, however many there are.
 pub data Estimate { star: Name, observer: Text, logged_at: Moment, report: Report, first: Computed }
 
-pub data EstimateIndexes { observer: store.Index<Text> }
+pub data EstimateIndexes { observer: store.Index<Text>, star_and_time: store.Index<(Text, Moment)> }
 
 pub EstimateIndexes is store.Indexes<Text, Estimate> {
-  fn add_keys(edit self, _id: Text, estimate: Estimate) { @observer.add(estimate.observer) }
+  fn add_keys(edit self, _id: Text, estimate: Estimate) {
+    @observer.add(estimate.observer)
+    @star_and_time.add((estimate.star, estimate.report.observed_at))
+  }
 }

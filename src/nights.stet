@@ -14,6 +14,10 @@ pub fn start_of(night: Date) -> Moment {
 // This moment is the first that's in the next night.
 pub fn end_of(night: Date) -> Moment { start_of(night) + 24h }
 
+// The calendar's ends, for a range of nights that's left open.
+pub const earliest = Date { year: 0, month: 1, day: 1 }
+pub const latest = Date { year: 9999, month: 12, day: 31 }
+
 pub fn night_of(at: ObservedAt) -> Date {
   claim start_of(result) <= at < end_of(result)
 

@@ -1,15 +1,17 @@
 // The stored data, and the rules that every change to it follows.
 import error
+import time { Date }
 import server/saved_state { Tx }
 import server/store
 import ./access
-import ./charts { Chart, Comparisons }
+import ./charts { Chart, ChartIndexes, Comparisons }
 import ./estimates { Computed, Estimate, EstimateIndexes, Report }
 import ./names { Name }
+import ./nights
 
 pub type State {
   // The latest revision of each chart, by the chart's name.
-  pub readonly charts: store.Table<Text, Chart> = store.Table(),
+  pub readonly charts: store.Table<Text, Chart, store.InMemory, ChartIndexes> = store.Table(),
 
   // The revisions that those have replaced, by the chart's name and the revision's number.
   pub readonly superseded: store.Table<(Text, Int), Chart> = store.Table(),
@@ -122,6 +124,11 @@ pub fn State.chart_at(self, name: Str, revision: Int) -> Chart? {
   if latest.revision == revision { latest } else { @superseded.get((name, revision)) }
 }
 
+// A star without a chart gets 404, so that a misspelled name doesn't look like an unobserved star.
+pub fn State.check_star_exists(self, star: Str) {
+  if @charts.count_by(it => it.star, star) == 0 { fail error.not_found() }
+}
+
 // ## Estimates
 
 // An observer's clock may be this far ahead of the server's.
@@ -172,4 +179,15 @@ pub fn State.current(self, report: Report) -> Computed {
 
   @charts.read(report.chart, chart => report.computed_on(chart))
     else panic("the rules keep every estimate's chart")
+}
+
+type EstimatesByTime = store.Iter<Text, Estimate, store.InMemory, store.ByIndex<(Text, Moment)>>
+
+// A star's estimates from the first night through the last, in the order they were observed.
+pub fn State.estimates_of(self, star: Str, first: Date, last: Date) -> EstimatesByTime {
+  @estimates
+    .all_by(it => it.star_and_time)
+    .under(star)
+    .from((star, nights.start_of(first)))
+    .before((star, nights.end_of(last)))
 }
