@@ -11,11 +11,13 @@ import server/saved_state
 import ./access
 import ./chart_routes
 import ./estimate_routes
+import ./night_routes
 import ./state { database }
 
 fn add_routes(edit router: http.Router<Text>) {
   chart_routes.add_routes(edit router)
   estimate_routes.add_routes(edit router)
+  night_routes.add_routes(edit router)
   router.health("/healthz", () => true)
 }
 

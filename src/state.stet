@@ -7,7 +7,7 @@ import ./access
 import ./charts { Chart, ChartIndexes, Comparisons }
 import ./estimates { Computed, Estimate, EstimateIndexes, Report }
 import ./names { Name }
-import ./nights
+import ./nights { Summary }
 
 pub type State {
   // The latest revision of each chart, by the chart's name.
@@ -187,7 +187,47 @@ type EstimatesByTime = store.Iter<Text, Estimate, store.InMemory, store.ByIndex<
 pub fn State.estimates_of(self, star: Str, first: Date, last: Date) -> EstimatesByTime {
   @estimates
     .all_by(it => it.star_and_time)
-    .under(star)
     .from((star, nights.start_of(first)))
     .before((star, nights.end_of(last)))
+}
+
+// ## Nights
+
+// The earliest night from `first` through `last` on which the star has an estimate of any kind.
+pub fn State.first_observed_night(self, star: Str, first: Date, last: Date) -> Date? {
+  earliest = @estimates_of(star, first, last).limit(1).values()
+  earliest.first().map(estimate => nights.night_of(estimate.report.observed_at))
+}
+
+spec fn is_in(estimate: Estimate, star: Str, night: Date) -> Bool {
+  estimate.star == star
+    and nights.start_of(night) <= estimate.report.observed_at < nights.end_of(night)
+}
+
+fn State.estimate_ids_in(self, star: Str, night: Date) -> List<Text> {
+  claim every id in result {
+    @estimates.row(id) is some(estimate) and is_in(estimate, star, night)
+  }
+
+  claim every id: Text {
+    if @estimates.row(id) is some(estimate) and is_in(estimate, star, night) { result.has(id) }
+  }
+
+  @estimates_of(star, night, night).keys()
+}
+
+pub fn State.summary_of(self, star: Str, night: Date) -> Summary {
+  // A night has no average unless somebody saw this star in it.
+  claim if result.average is not none {
+    any id in @estimate_ids_in(star, night) {
+      @estimates.row(id)?.report.reading is some(:between(_))
+    }
+  }
+
+  brightnesses = @estimate_ids_in(star, night).map(id => {
+    @estimates.read(id, estimate => @current(estimate.report).brightness)
+      else panic("that id was just listed")
+  })
+
+  nights.summarize(brightnesses)
 }
