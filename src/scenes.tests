@@ -4,19 +4,19 @@ import json
 import server/scenarios { Reply, TestClient, as_user }
 import ./main
 
-const tokens = """
-  ann 0 [REDACTED]ann
-  bo 0 [REDACTED]bo
-  rita 1 [REDACTED]rita
-  rex 1 [REDACTED]rex
+// The access test needs people of its own for each of its two customers.
+const observers: [Str] = ["ann", "bo", "avocet-observer", "bittern-observer"]
+const reviewers: [Str] = ["rita", "rex", "avocet-reviewer", "bittern-reviewer"]
 
-  """
+fn token_lines(names: [Str], role: Int) -> Text {
+  names.map(name => "{name} {role} [REDACTED]{name}\n").join("")
+}
 
 pub fn with_server(scene: fn()) {
+  tokens = token_lines(observers, 0) + token_lines(reviewers, 1)
   scenarios.run(main.main, files: [("tokens.txt", tokens)], scene)
 }
 
-// Ann and Bo are observers, and Rita and Rex are reviewers.
 pub fn client(name: Str) -> TestClient {
   as_user(name).with_header("authorization", "Bearer [REDACTED]{name}")
 }

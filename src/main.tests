@@ -1,0 +1,142 @@
+// Tests of the whole server: who may call it, and what holds through races and failures.
+import tasks
+import server/access_test { Customer }
+import server/request_search
+import server/scenarios { Reply, anonymous }
+import ./scenes {
+  add_usual_chart, between, client, fainter_than, last_evening, log_report, post_chart,
+  post_revision, report_json, with_server,
+}
+
+with scenarios
+
+test "every route but the health check needs a token" {
+  with_server(() => {
+    add_usual_chart()
+    id = log_report("ann", fainter_than("A"))
+    for caller in [anonymous(), client("stranger")] {
+      for path in [
+        "/charts",
+        "/charts/X1",
+        "/charts/X1/revisions/1",
+        "/estimates/{id}",
+        "/stars/SS%20Cyg/estimates",
+        "/stars/SS%20Cyg/nights",
+      ] {
+        expect client("bo").get(path).status() == 200 and caller.get(path).status() == 401
+      }
+
+      for path in ["/charts", "/charts/X1/revisions", "/estimates"] {
+        expect caller.post(path, `{}`).status() == 401
+      }
+    }
+
+    expect anonymous().get("/healthz").status() == 200
+  })
+}
+
+test "a report can't name its own observer" {
+  with_server(() => {
+    add_usual_chart()
+    forged = report_json(fainter_than("A")).replace(`{"chart"`, `{"observer":"bo","chart"`)
+    expect client("ann").post("/estimates", forged).status() == 400
+  })
+}
+
+fn usual_night() -> Reply { client("bo").get("/stars/SS%20Cyg/nights") }
+
+test "reports and reads that race with a revision each see one revision whole" {
+  with_server(() => {
+    add_usual_chart()
+    reading = between("A", "B", "0.5")
+    _ = log_report("ann", reading)
+    (ids, revised, during) = simulate(
+      only: [],
+      () => tasks.all(
+        () => tasks.map_index(2, i => log_report(["ann", "bo"][i], reading)),
+        () => post_revision("rita", "X1", 1, `{"A":10,"B":11}`),
+        () => usual_night(),
+      ),
+    )
+
+    expect revised.status() == 201
+    expect during.json_at("nights.0.average") is "8.500" | "10.500"
+    for id in ids {
+      shown = client("ann").get("/estimates/{id}")
+      first = if shown.int_at("first.revision") == 1 { "8.500" } else { "10.500" }
+      expect shown.json_at("first.magnitude") == first
+      expect shown.json_at("current.magnitude") == "10.500"
+    }
+
+    expect usual_night().json_at("nights.0.average") == "10.500"
+    expect usual_night().int_at("nights.0.measured") == 3
+  })
+}
+
+fn send_keyed_report(number: Int) -> Reply {
+  client("ann")
+    .with_header("idempotency-key", "key-{number}")
+    .post("/estimates", report_json(between("A", "B", "0.5")))
+}
+
+// This runs many times, each with a different crash, power loss, full disk or failed sync.
+test "whatever fails, an acknowledged report is kept and a retry doesn't count it twice" {
+  with_server(() => {
+    add_usual_chart()
+    replies = simulate(() => tasks.map_index(3, i => send_keyed_report(i)))
+    for reply in replies {
+      if reply.end is :status(201) {
+        expect client("bo").get("/estimates/{reply.text_at("id")}").body == reply.body
+      }
+    }
+
+    expect tasks.map_index(3, i => send_keyed_report(i)).all(reply => reply.status() == 201)
+    expect usual_night().int_at("nights.0.measured") == 3
+  })
+}
+
+test "whatever fails, a revision moves the chart, its estimates and their average, or none of them" {
+  with_server(() => {
+    add_usual_chart()
+    id = log_report("ann", between("A", "B", "0.5"))
+    reply = simulate(() => post_revision("rita", "X1", 1, `{"A":10,"B":11}`))
+
+    revision = client("bo").get("/charts/X1").int_at("revision")
+    if reply.end is :status(201) { expect revision == 2 }
+
+    expected = if revision == 1 { "8.500" } else { "10.500" }
+    shown = client("bo").get("/estimates/{id}")
+    expect shown.json_at("current.magnitude") == expected
+      and shown.json_at("first.magnitude") == "8.500"
+    expect usual_night().json_at("nights.0.average") == expected
+    expect client("bo").get("/charts/X1/revisions/1").json_at("comparisons.A") == "8.000"
+  })
+}
+
+// Everyone shares one logbook, so each "customer" is just a chart with the people who use it.
+fn set_up_chart(name: Str) -> Customer {
+  (reviewer, observer) = ("{name}-reviewer", "{name}-observer")
+
+  // If the chart and its star share a name, the access test's search for requests doesn't finish.
+  chart = "{name}-chart"
+  expect post_chart(reviewer, chart, "{name}-star", `{"A":8,"B":9}`).status() == 201
+  for reading in [between("A", "B", "0.5"), fainter_than("B")] {
+    _ = log_report(observer, reading, chart: chart)
+  }
+
+  expect post_revision(reviewer, chart, 1, `{"A":8,"B":10}`).status() == 201
+  Customer {
+    people: [client(reviewer), client(observer)],
+    refused: [(client(observer), "POST PUT PATCH DELETE /charts/*")],
+  }
+}
+
+// This and the next test find every route by themselves, including any that's added later.
+test "no route lets a stranger in, or lets an observer change a chart" {
+  set_time_limit(2m)
+  access_test.run(with_server, set_up_chart, [:shared("/*")])
+}
+
+test "no sequence of requests breaks a rule, panics or gets a 500" (seed: request_search.Seed) {
+  request_search.run(with_server, seed, set_up_chart)
+}
