@@ -18,3 +18,25 @@
 5. Each estimate belongs to exactly one night, and a night's average is the mean of its magnitudes.
 6. Only a reviewer changes a chart, and never overwrites a revision that they haven't seen.
 7. Nobody reads or writes without a token, and nobody logs a report under my name.
+
+## Other rules
+- Magnitudes run from -30 to 40. They and fractions have at most three decimal places, and a number
+  with more is refused, not rounded, so that a saved report is the one that was sent.
+- Results are rounded to a thousandth, and a tie goes to the fainter magnitude.
+- An average is the arithmetic mean of the rounded magnitudes, not of fluxes, over all of the star's
+  charts and observers.
+- A report names two different comparison stars, in either order. If a revision reverses their order
+  or makes them equal, the estimate is still interpolated.
+- A report is computed on its chart's latest revision, whenever it was observed. It gets 422 if that
+  lacks one of its stars, or if there's no such chart.
+- A fainter-than report's limit follows revisions too. If its star is dropped, it counts as orphaned.
+- An observation's time needs an offset, is kept to the microsecond and is shown in UTC. It may be as
+  old as the year 1, and at most five minutes ahead of the server's clock.
+- Two identical reports are two estimates, unless they share an idempotency key.
+- Names of stars, charts and comparison stars are 1 to 64 bytes of printable text, with no slash or
+  outer spaces, and aren't "." or "..". They're compared exactly: "u Her" isn't "U Her".
+- A chart keeps its name and its star, and is never removed. It has up to 500 comparison stars, and a
+  revision with none withdraws it until the next. A star with no chart gets 404.
+- Each user may log 1,000,000 estimates. A request's body may be 64 KiB.
+- Any role from 1 up is a reviewer's, and reviewers may log estimates too. A change to the tokens file
+  takes effect when the server restarts.

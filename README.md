@@ -1,3 +1,80 @@
 # Brightness Estimate Logbook
 
-An HTTP logbook for estimates of variable stars' brightness. SPEC.md describes it.
+An HTTP service where observers log a variable star's brightness against two comparison stars on a
+chart, and read nightly averages. When a reviewer revises a chart, its estimates and their averages
+follow at once, while each original report and its first magnitude stay as they were.
+
+## Running it
+Build it with `stet build`. List the users in tokens.txt, each with a name, a role (0 for an
+observer, 1 for a reviewer) and a token, and start the server:
+
+    ANN=$(openssl rand -hex 16) RITA=$(openssl rand -hex 16)
+    (umask 077; printf 'ann 0 %s\nrita 1 %s\n' "$ANN" "$RITA" > tokens.txt)
+    tmp/main &
+
+The settings are `HOST` (127.0.0.1), `PORT` (8080), `DATA` (data), `TOKENS_FILE` (tokens.txt), and
+`HOSTS` for the public names that it answers to. It speaks plain HTTP, so put a TLS proxy in front.
+
+Publish a chart, log an estimate and a fainter-than report, revise the chart, and read the night:
+
+    api=http://127.0.0.1:8080
+    curl $api/charts -H "Authorization: Bearer $RITA" \
+      --json '{"name": "X1", "star": "SS Cyg", "comparisons": {"A": 8.0, "B": 9.0}}'
+    curl $api/estimates -H "Authorization: Bearer $ANN" --json '{"chart": "X1",
+      "observed_at": "2026-12-01T21:30:00Z",
+      "reading": {"kind": "between", "from": "A", "to": "B", "fraction": 0.3}}'
+    curl $api/estimates -H "Authorization: Bearer $ANN" --json '{"chart": "X1",
+      "observed_at": "2026-12-02T02:00:00Z",
+      "reading": {"kind": "fainter_than", "comparison": "B"}}'
+    curl $api/charts/X1/revisions -H "Authorization: Bearer $RITA" \
+      --json '{"based_on": 1, "comparisons": {"A": 8.2, "B": 9.2}}'
+    curl $api/stars/SS%20Cyg/nights -H "Authorization: Bearer $ANN"
+
+The estimate was first 8.300, and the last reply is:
+
+    {"nights":[{"night":"2026-12-01","average":8.500,"measured":1,"limits":1,"orphaned":0}],"next":null}
+
+## Routes
+| Route | Who | What it does |
+|-|-|-|
+| `POST /charts` | Reviewers | Publishes revision 1 of a chart |
+| `POST /charts/:name/revisions` | Reviewers | Replaces all of its comparison stars. `based_on` has to be its latest revision, or the reply is 409 |
+| `GET /charts`, `GET /charts/:name` | Signed in | The latest revision of every chart, or of one |
+| `GET /charts/:name/revisions/:revision` | Signed in | Any revision |
+| `POST /estimates` | Signed in | Logs a report. `fraction` runs from 0 at `from` to 1 at `to` |
+| `GET /estimates/:id` | Signed in | The `report`, with its `first` and `current` results |
+| `GET /stars/:star/estimates` | Signed in | A star's estimates, in the order they were observed |
+| `GET /stars/:star/nights` | Signed in | Each observed night's `average`, or null, and its counts |
+| `GET /healthz` | Anyone | Whether the server is up |
+
+- **A result** has the chart's `revision` and a `status`: `measured` with a `magnitude`, `limit` with
+  a `fainter_than`, or `orphaned` with neither.
+- **A night** runs from noon UTC until the next noon, and is named by the date on which it begins.
+- **If a revision drops a comparison star,** the estimates that used it are orphaned and leave the
+  averages. They return if a later revision has that label again.
+- **Lists** take a `limit` (100, or up to 1,000), and the last page's `next` as `cursor`. A star's
+  lists also take `from` and `to`, which are nights, and include both.
+- **To retry a write safely,** send an `Idempotency-Key` header. A key lasts for a day.
+
+NOTES.md has the smaller rules, and the open questions.
+
+## What's proved, and what's tested
+Proved, taking the store library at its word:
+- No route changes or removes a saved estimate. A new one names the user who logged it, and its first
+  result is computed from its chart as it then stood.
+- A magnitude is the exact interpolation, to the nearest thousandth, and lies between its two
+  comparison stars. A fainter-than report never gets one, nor does an estimate that lacks a star.
+- An estimate's current result is computed from its chart's latest revision.
+- A revision succeeds only if it's based on the latest one. The one that it replaces is kept unchanged.
+- Every observation's time is in exactly one night, and the search for a star's night finds all of
+  its estimates and no others.
+- The average of a list of results is the mean of its magnitudes, to the nearest thousandth. Limits
+  don't move it, and a night in which nobody saw the star has none.
+
+Checked on every change as the server runs, and tested: only a reviewer changes a chart.
+
+Only tested: that a night's average is given each estimate's current result once; that valid requests
+are accepted; sign-in, paging, the quota and the JSON of requests and replies; and that races, crashes
+and disk faults lose no acknowledged write. The whole server is also compared with a plain model.
+
+On four cores, a million estimates took 360 MB of memory, and averaging them all in one night 0.7 s.
