@@ -23,7 +23,7 @@ fn view(night: Date, summary: Summary) -> NightView {
 data WantedNights is http.Query {
   from: Date = nights.earliest,
   to: Date = nights.latest,
-  cursor: Date = nights.earliest,
+  cursor: Date? = none,
   limit: PageSize = paging.usual_size,
 }
 
@@ -33,7 +33,12 @@ NightsPage is Json { writes_null = true }
 fn list(_: Observer, request: Request, star: Str, wanted: WantedNights) -> NightsPage {
   database.read(request, state => {
     state.check_star_exists(star)
-    start = if wanted.cursor > wanted.from { wanted.cursor } else { wanted.from }
+    start = if wanted.cursor is some(cursor) and cursor > wanted.from {
+      cursor
+    } else {
+      wanted.from
+    }
+
     var found = List<NightView>(), next = state.first_observed_night(star, start, wanted.to)
     while found.size < wanted.limit {
       night = next else break

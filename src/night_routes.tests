@@ -72,7 +72,7 @@ test "observed nights are listed in order, by range and in pages" {
     expect listed_nights(nights_page("?from=2027-02-01&to=2027-02-01")) == ["2027-02-01"]
     expect listed_nights(nights_page("?from=2027-02-02&to=2027-02-01")).is_empty()
 
-    first = nights_page("?limit=2")
+    first = nights_page("?limit=2&cursor=")
     second = nights_page("?limit=1&cursor={first.text_at("next")}")
     expect listed_nights(first) == ["0000-12-31", "2027-02-01"]
     expect listed_nights(second) == ["2027-02-02"] and second.json_at("next") == "null"
