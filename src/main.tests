@@ -43,6 +43,22 @@ test "a report can't name its own observer" {
   })
 }
 
+test "one name can be a chart's, its star's and a comparison star's" {
+  with_server(() => {
+    name = each("avocet", "ann", "revisions", "1", "δ Cep", "BD+40 4220", "a%2Fb", "a?b#c", "...")
+    segment = name.percent_encode()
+    expect post_chart("rita", name, name, "\{\"{name}\":8,\"B\":9}").status() == 201
+    id = log_report("ann", between(name, "B", "0.5"), chart: name)
+    expect post_revision("rita", segment, 1, "\{\"{name}\":10,\"B\":9}").status() == 201
+
+    bo = client("bo")
+    expect bo.get("/charts/{segment}").text_at("star") == name
+    expect bo.get("/charts/{segment}/revisions/1").int_at("revision") == 1
+    expect bo.get("/stars/{segment}/estimates").text_at("estimates.0.id") == id
+    expect bo.get("/stars/{segment}/nights").json_at("nights.0.average") == "9.500"
+  })
+}
+
 fn usual_night() -> Reply { client("bo").get("/stars/SS%20Cyg/nights") }
 
 test "reports and reads that race with a revision each see one revision whole" {
@@ -117,9 +133,11 @@ test "whatever fails, a revision moves the chart, its estimates and their averag
 fn set_up_chart(name: Str) -> Customer {
   (reviewer, observer) = ("{name}-reviewer", "{name}-observer")
 
-  // If the chart and its star share a name, the access test's search for requests doesn't finish.
-  chart = "{name}-chart"
-  expect post_chart(reviewer, chart, "{name}-star", `{"A":8,"B":9}`).status() == 201
+  // The chart is named after its star, as users' will be. Don't give it the customer's bare name.
+  // The access test would then repeat the revision below on this very chart, where its `based_on`
+  // is stale, and spend many minutes guessing at the other fields while it gets 409.
+  chart = "{name}-cyg"
+  expect post_chart(reviewer, chart, chart, `{"A":8,"B":9}`).status() == 201
   for reading in [between("A", "B", "0.5"), fainter_than("B")] {
     _ = log_report(observer, reading, chart: chart)
   }
