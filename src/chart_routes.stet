@@ -5,7 +5,7 @@ import server/http { Created, Reply, Request, Response }
 import server/verbs { Verbs }
 import ./access { Observer, Reviewer }
 import ./charts { Chart, Comparisons, Revision }
-import ./names { Name }
+import ./names { PathName }
 import ./paging { PageSize }
 import ./state { database }
 
@@ -31,7 +31,7 @@ fn view(name: Str, chart: Chart) -> ChartView {
   ChartView { name, star, revision, comparisons, reviewer, published_at }
 }
 
-data NewChart is Json { name: Name, star: Name, comparisons: Comparisons }
+data NewChart is Json { name: PathName, star: PathName, comparisons: Comparisons }
 
 fn create(caller: Reviewer, request: Request, new: NewChart) -> Response {
   database.write(request, caller, (state, tx) => {

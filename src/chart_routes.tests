@@ -1,3 +1,4 @@
+import json
 import tasks
 import server/scenarios { anonymous, kill, start }
 import ./scenes { add_usual_chart, client, post_chart, post_revision, with_server }
@@ -102,5 +103,40 @@ test "charts are listed by name, in pages" {
     second = ann.get("/charts?limit=2&cursor={first.text_at("next")}")
     expect second.int_at("charts.size") == 1 and second.json_at("next") == "null"
     expect second.json_at("charts.0") == ann.get("/charts/%CE%B4%20b").body
+  })
+}
+
+fn post_empty_chart(name: Str, star: Str) -> scenarios.Reply {
+  chart = json.object().put("name", name).put("star", star).object("comparisons", json.object())
+  client("rita").post("/charts", chart.finish())
+}
+
+test "a chart or a star can't have a name that no path could reach" {
+  with_server(() => {
+    for name in ["..;", ".;x", "a;..", `a\..\b`] {
+      expect post_empty_chart(name, "Mira").status() == 400
+      expect post_empty_chart("X1", name).status() == 400
+    }
+  })
+}
+
+test "a name is accepted just if it can be used in a path" {
+  with_server(() => {
+    var names = Set<Text>()
+    for byte in 33..127 {
+      char = Char(u8(byte))
+      names.extend(["{char}", "a{char}b", "..{char}", "{char}..", "a{char}.{char}b"])
+    }
+
+    for name in names {
+      (bo, segment) = (client("bo"), name.percent_encode())
+      if name.contains("/") or bo.get("/charts/{segment}").status() == 400 {
+        expect post_empty_chart(name, name).status() == 400
+      } else {
+        expect post_empty_chart(name, name).status() == 201
+        expect bo.get("/charts/{segment}").text_at("name") == name
+        expect bo.get("/stars/{segment}/nights").status() == 200
+      }
+    }
   })
 }

@@ -6,7 +6,6 @@ import unicode
 pub type Name = Text
   where is_name(it), "must be 1 to 64 bytes of printable text, with no slash or outer spaces"
 
-// A name has to work as one segment of a URL's path.
 fn is_name(text: Str) -> Bool {
   1 <= text.size <= 64
     and text == unicode.trim(text)
@@ -17,3 +16,18 @@ fn is_name(text: Str) -> Bool {
 
 expect ["SS Cyg", "δ Cep", "BD+40 4220", "a".repeat(64)].all(text => is_name(text))
 expect not ["", " A", "A ", "A/B", ".", "..", "A\nB", "a".repeat(65)].any(text => is_name(text))
+
+// A new chart's name and its star's have to work as one segment of a URL's path. This isn't part of
+// Name, since a chart that was saved before the rule still has to load.
+pub type PathName = Name
+  where not has_dot_part(it), "can't have . or .. by itself beside a semicolon or a backslash"
+
+const part_separators = ascii_set(";\\")
+
+// The HTTP library refuses such a path, even if it's escaped, as a proxy might take it for "../".
+fn has_dot_part(text: Str) -> Bool {
+  text.split_in(part_separators).any(part => part == "." or part == "..")
+}
+
+expect ["..;", ".;x", "a;..", `a\..\b`, `a\.`].all(text => has_dot_part(text))
+expect not ["...", "a;b", `a\b`, "a..;..b", ";"].any(text => has_dot_part(text))
