@@ -16,7 +16,8 @@
    comparison star was dropped has no magnitude, and isn't averaged.
 4. A fainter-than report never enters an average, and a night with nothing else has no average.
 5. Each estimate belongs to exactly one night, and a night's average is the mean of its magnitudes.
-6. Only a reviewer changes a chart, and never overwrites a revision that they haven't seen.
+6. Only a reviewer changes a chart, and never overwrites a revision that they haven't seen. Its
+   revisions count up from 1, each says who published it and when, and all of them are kept.
 7. Nobody reads or writes without a token, and nobody logs a report under my name.
 
 ## Other rules

@@ -31,7 +31,15 @@ pub State is saved_state.Stored {
     State { charts, superseded, estimates } = after
 
     by_reviewer = charts.all_changes(before.charts, (_, _, _) => tx.role >= access.reviewer_role)
-    tx.guard_rule("only a reviewer changes a chart", by_reviewer)
+    kept_by_reviewer = tx.keeps_rule("only a reviewer changes a chart", by_reviewer)
+    proved require kept_by_reviewer
+
+    starts_at_one = charts.all_changes(before.charts, (_, old_chart, new_chart) => {
+      old_chart is not none or new_chart?.revision == 1
+    })
+
+    kept_starts_at_one = tx.keeps_rule("a new chart starts at revision 1", starts_at_one)
+    proved require kept_starts_at_one
 
     follows_on = charts.all_changes(before.charts, (name, old_chart, new_chart) => {
       was = old_chart else return true
@@ -44,9 +52,28 @@ pub State is saved_state.Stored {
     kept_follows_on = tx.keeps_rule("a chart only changes by its next revision", follows_on)
     proved require kept_follows_on
 
+    is_signed = charts.all_changes(before.charts, (_, _, new_chart) => {
+      chart = new_chart else return true
+      chart.reviewer == tx.user_id and chart.published_at == tx.now
+    })
+
+    kept_signed = tx.keeps_rule("a revision says who published it, and when", is_signed)
+    proved require kept_signed
+
     history_is_fixed = superseded.all_old_rows(before.superseded, _ => false)
     kept_history = tx.keeps_rule("a superseded revision never changes", history_is_fixed)
     proved require kept_history
+
+    was_replaced = superseded.all_changes(before.superseded, (key, _, new_chart) => {
+      (name, revision) = key
+      chart = new_chart else return true
+      before.charts.get(name) == chart
+        and chart.revision == revision
+        and charts.get(name)?.revision != revision
+    })
+
+    kept_was_replaced = tx.keeps_rule("only a replaced revision is superseded", was_replaced)
+    proved require kept_was_replaced
 
     reports_are_fixed = estimates.all_old_rows(before.estimates, _ => false)
     kept_reports = tx.keeps_rule("a saved estimate never changes", reports_are_fixed)
@@ -72,6 +99,11 @@ pub State is saved_state.Stored {
 
 // ## Charts
 
+// A route's `Reviewer` has turned observers away already, but a proof can't tie that to `tx.role`.
+fn check_is_reviewer(tx: Tx) {
+  if tx.role < access.reviewer_role { fail error.forbidden() }
+}
+
 pub fn State.add_chart(
   edit self,
   tx: Tx,
@@ -79,6 +111,11 @@ pub fn State.add_chart(
   star: Name,
   comparisons: Comparisons,
 ) -> Chart {
+  claim succeeds == (tx.role >= access.reviewer_role and (old @charts).row(name) is none)
+  claim if succeeds { @charts.row(name) == result }
+  claim if succeeds { result.star == star and result.comparisons == comparisons }
+
+  check_is_reviewer(tx)
   if @charts.has(name) {
     fail error.conflict("A chart already has that name.", code: "chart_exists")
   }
@@ -97,9 +134,13 @@ pub fn State.revise_chart(
   based_on: Int,
   comparisons: Comparisons,
 ) -> Chart {
-  claim if succeeds { (old @charts).row(name)?.revision == based_on }
-  claim if succeeds { @charts.row(name)?.comparisons == comparisons }
+  claim succeeds
+    == (tx.role >= access.reviewer_role and (old @charts).row(name)?.revision == based_on)
+  claim if succeeds {
+    @charts.row(name) == result and result.comparisons == comparisons
+  }
 
+  check_is_reviewer(tx)
   latest = error.found(@charts.get(name))
   if latest.revision != based_on {
     fail error.conflict("That isn't the chart's latest revision.", code: "stale_revision")

@@ -38,6 +38,20 @@ test "only a reviewer changes a chart" {
   expect broken_rule("rita", 1, state => state.charts.insert("X2", sample_chart(1))) is none
   expect broken_rule("ann", 0, state => state.charts.insert("X2", sample_chart(1)))
     == "only a reviewer changes a chart"
+  expect broken_rule("rita", 0, state => supersede(edit state, sample_chart(3)))
+    == "only a reviewer changes a chart"
+}
+
+test "an observer is refused, even by a route that lets them in" {
+  var state = sample_state()
+  (ann, comparisons) = (saved_state.fake_tx("ann", Moment.epoch()), sample_chart(1).comparisons)
+  expect state.add_chart(ann, "X2", "Mira", comparisons) fails error.Error { status: 403, .. }
+  expect state.revise_chart(ann, "X1", 2, comparisons) fails error.Error { status: 403, .. }
+}
+
+test "a new chart starts at revision 1" {
+  expect broken_rule("rita", 1, state => state.charts.insert("X2", sample_chart(2)))
+    == "a new chart starts at revision 1"
 }
 
 fn supersede(edit state: State, take next: Chart) {
@@ -53,6 +67,29 @@ test "a chart only changes by its next revision" {
   expect broken_rule("rita", 1, state => supersede(edit state, other_star)) == rule
   expect broken_rule("rita", 1, state => state.charts.put("X1", sample_chart(3))) == rule
   expect broken_rule("rita", 1, state => state.charts.remove("X1")) == rule
+}
+
+test "a revision says who published it, and when" {
+  rule = "a revision says who published it, and when"
+  expect broken_rule("rex", 1, state => state.charts.insert("X2", sample_chart(1))) == rule
+  expect broken_rule("rex", 1, state => supersede(edit state, sample_chart(3))) == rule
+
+  backdated = Chart { ..sample_chart(3), published_at: Moment.epoch() - 1h }
+  expect broken_rule("rita", 1, state => supersede(edit state, backdated)) == rule
+}
+
+test "only a replaced revision is superseded" {
+  rule = "only a replaced revision is superseded"
+  (name, revision) = each(("X1", 2), ("X1", 3), ("X2", 1))
+  expect broken_rule("ann", 0, state => {
+    state.superseded.insert((name, revision), sample_chart(revision))
+  }) == rule
+
+  // Nor can a real revision slip in a second copy under another number.
+  expect broken_rule("rita", 1, state => {
+    supersede(edit state, sample_chart(3))
+    state.superseded.insert(("X1", 7), sample_chart(2))
+  }) == rule
 }
 
 test "a superseded revision never changes" {
