@@ -94,8 +94,46 @@ pub State is saved_state.Stored {
 
     kept_fits_chart = tx.keeps_rule("an estimate's first result is from its chart", fits_chart)
     proved require kept_fits_chart
+
+    // Only the tests that break a rule on purpose skip the proof.
+    if not tx.skips_proof {
+      proved require if before.is_valid() { after.is_valid() }
+    }
   }
 }
+
+// What's true of all of the rows together. It's proved of a new store and kept by every change, and
+// nothing checks it as the server runs.
+pub spec fn State.is_valid(self) -> Bool { @has_whole_history() and @has_each_estimates_chart() }
+
+// The superseded revisions are just those before the latest, each under its own number.
+spec fn State.has_whole_history(self) -> Bool {
+  every name: Text {
+    every revision: Int {
+      if @superseded.row((name, revision)) is some(earlier) {
+        earlier.revision == revision
+          and @charts.row(name) is some(latest)
+          and revision < latest.revision
+          and earlier.star == latest.star
+      } else {
+        not (@charts.row(name) is some(latest) and 1 <= revision < latest.revision)
+      }
+    }
+  }
+}
+
+// An estimate is of its chart's star, and the revision behind its first result is still there.
+spec fn State.has_each_estimates_chart(self) -> Bool {
+  every id: Text {
+    if @estimates.row(id) is some(estimate) {
+      @charts.row(estimate.report.chart) is some(latest)
+        and latest.star == estimate.star
+        and estimate.first.revision <= latest.revision
+    }
+  }
+}
+
+pub proof fn new_state_is_valid() { claim State {}.is_valid() }
 
 // ## Charts
 
@@ -161,6 +199,16 @@ pub fn State.revise_chart(
 }
 
 pub fn State.chart_at(self, name: Str, revision: Int) -> Chart? {
+  claim if result is some(chart) {
+    @charts.row(name) == chart or @superseded.row((name, revision)) == chart
+  }
+
+  // It's the revision that was asked for, and every one that was ever published can be found.
+  claim if @is_valid() and result is some(chart) { chart.revision == revision }
+  claim if @is_valid() {
+    (result is not none) == (@charts.row(name) is some(latest) and 1 <= revision <= latest.revision)
+  }
+
   latest = try @charts.get(name)
   if latest.revision == revision { latest } else { @superseded.get((name, revision)) }
 }
@@ -186,6 +234,14 @@ pub fn State.log_estimate(
   quota: Int = estimates_per_observer,
 ) -> Estimate {
   claim if succeeds { @estimates.row(id) == result and result.report == report }
+  claim if succeeds { result.logged_at == tx.now }
+
+  // A report is accepted just if it isn't from the future, fits its chart and is within the quota.
+  claim succeeds
+    == (report.observed_at <= tx.now + 5m
+      and (old @charts).row(report.chart) is some(chart)
+      and report.reading.brightness(chart.comparisons) is not :orphaned
+      and (old @estimates).count_by(it => it.observer, tx.user_id) < quota)
 
   if report.observed_at > tx.now + clock_allowance {
     fail error.new(422, "The observation's time is in the future.", code: "in_the_future")
