@@ -1,8 +1,10 @@
 // An estimate is an observer's report, as the logbook saves it.
 import json { Json }
+import time { Date }
 import server/store
 import ./charts { Chart, Revision }
 import ./names { Name }
+import ./nights
 import ./readings { Brightness, Reading }
 
 // The bounds are in seconds, and keep every observation's night within the calendar.
@@ -22,11 +24,19 @@ pub fn Report.computed_on(self, chart: Chart) -> Computed {
 // a revision takes effect on all of its estimates at once, however many there are.
 pub data Estimate { star: Name, observer: Text, logged_at: Moment, report: Report, first: Computed }
 
-pub data EstimateIndexes { observer: store.Index<Text>, star_and_time: store.Index<(Text, Moment)> }
+pub data EstimateIndexes {
+  observer: store.Index<Text>,
+  star_and_time: store.Index<(Text, Moment)>,
+
+  // An average uses this index, and not a range of times. A walk by one key reads the rows in the
+  // order that they're kept, which is faster, and a proof knows that it gives none of them twice.
+  star_and_night: store.Index<(Text, Date)>,
+}
 
 pub EstimateIndexes is store.Indexes<Text, Estimate> {
   fn add_keys(edit self, _id: Text, estimate: Estimate) {
     @observer.add(estimate.observer)
     @star_and_time.add((estimate.star, estimate.report.observed_at))
+    @star_and_night.add((estimate.star, nights.night_of(estimate.report.observed_at)))
   }
 }

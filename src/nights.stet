@@ -37,16 +37,20 @@ spec fn measured_total(estimates: [Brightness]) -> Int {
 }
 
 // The average is rounded to the nearest thousandth, and a tie to the fainter one.
+pub spec fn Summary.describes(self, estimates: [Brightness]) -> Bool {
+  @measured == estimates.count(each => each is :measured(_))
+    and @limits == estimates.count(each => each is :limit(_))
+    and @orphaned == estimates.count(each => each is :orphaned)
+    and match @average {
+      some(average) =>
+        -@measured < 2 * (average.units * @measured - measured_total(estimates)) <= @measured
+      none => @measured == 0
+    }
+}
+
 pub fn summarize(estimates: [Brightness]) -> Summary {
-  claim result.measured == estimates.count(each => each is :measured(_))
-  claim result.limits == estimates.count(each => each is :limit(_))
-  claim result.orphaned == estimates.count(each => each is :orphaned)
+  claim result.describes(estimates)
   claim (result.average is none) == (result.measured == 0)
-  claim if result.average is some(average) {
-    -result.measured
-      < 2 * (average.units * result.measured - measured_total(estimates))
-      <= result.measured
-  }
 
   var total = 0, measured = 0, limits = 0, orphaned = 0
   for estimate in estimates {
@@ -64,6 +68,25 @@ pub fn summarize(estimates: [Brightness]) -> Summary {
 
   average = Thousandths.units((2 * total + measured).floor_div(2 * measured))
   Summary { average, measured, limits, orphaned }
+}
+
+// An average is never brighter or fainter than everyone saw the star.
+pub proof fn average_is_among_magnitudes(summary: Summary, estimates: [Brightness]) {
+  require summary.describes(estimates)
+  claim if summary.average is some(average) {
+    estimates.any(each => each is :measured(magnitude) and magnitude <= average)
+      and estimates.any(each => each is :measured(magnitude) and magnitude >= average)
+  }
+
+  if summary.average is some(average) { total_is_bounded(estimates, average.units) }
+}
+
+proof fn total_is_bounded(estimates: [Brightness], units: Int) {
+  spec count = estimates.count(each => each is :measured(_))
+  claim estimates.any(each => each is :measured(magnitude) and magnitude.units <= units)
+    or measured_total(estimates) >= (units + 1) * count
+  claim estimates.any(each => each is :measured(magnitude) and magnitude.units >= units)
+    or measured_total(estimates) <= (units - 1) * count
 }
 
 // Nobody's failure to see a star can move its average, or give it one.

@@ -8,6 +8,7 @@ import ./charts { Chart, ChartIndexes, Comparisons }
 import ./estimates { Computed, Estimate, EstimateIndexes, Report }
 import ./names { Name }
 import ./nights { Summary }
+import ./readings { Brightness }
 
 pub type State {
   // The latest revision of each chart, by the chart's name.
@@ -301,6 +302,20 @@ spec fn is_in(estimate: Estimate, star: Str, night: Date) -> Bool {
     and nights.start_of(night) <= estimate.report.observed_at < nights.end_of(night)
 }
 
+// Each of the star's estimates in that night, once. This looks at every row, and uses no index.
+spec fn State.rows_in(self, star: Str, night: Date) -> [(Text, Estimate)] {
+  @estimates.entries().filter(row => is_in(row.1, star, night))
+}
+
+spec fn State.latest_brightness(self, report: Report) -> Brightness {
+  chart = @charts.row(report.chart) else return :orphaned
+  report.reading.brightness(chart.comparisons)
+}
+
+pub spec fn State.brightnesses_in(self, star: Str, night: Date) -> [Brightness] {
+  @rows_in(star, night).map(row => @latest_brightness(row.1.report))
+}
+
 fn State.estimate_ids_in(self, star: Str, night: Date) -> List<Text> {
   claim every id in result {
     @estimates.row(id) is some(estimate) and is_in(estimate, star, night)
@@ -310,15 +325,44 @@ fn State.estimate_ids_in(self, star: Str, night: Date) -> List<Text> {
     if @estimates.row(id) is some(estimate) and is_in(estimate, star, night) { result.has(id) }
   }
 
-  @estimates_of(star, night, night).keys()
+  claim result == @rows_in(star, night).map(row => row.0)
+
+  ids = @estimates.all_with_key(it => it.star_and_night, (star, night)).keys()
+
+  // Both lists are in the order of their ids, and have the same ones.
+  spec rows = @rows_in(star, night)
+  spec expected = rows.map(row => row.0)
+  prove every id in ids {
+    @estimates.row(id) is some(estimate) and is_in(estimate, star, night)
+  }
+
+  prove ids.strictly_sorted((a, b) => a < b)
+  prove every j in 0..rows.size {
+    every i in 0..j { rows[i].0 < rows[j].0 }
+  }
+
+  prove expected.strictly_sorted((a, b) => a < b)
+  prove every row in rows { ids.has(row.0) }
+  prove every id in expected { ids.has(id) }
+  prove every id in ids {
+    any row in @estimates.entries() { row.0 == id and is_in(row.1, star, night) }
+  }
+
+  prove every id in ids {
+    any row in rows { row.0 == id }
+  }
+
+  prove every id in ids { expected.has(id) }
+  proof same_members_sorted(ids, expected, (a, b) => a < b)
+  ids
 }
 
 pub fn State.summary_of(self, star: Str, night: Date) -> Summary {
+  claim result.describes(@brightnesses_in(star, night))
+
   // A night has no average unless somebody saw this star in it.
   claim if result.average is not none {
-    any id in @estimate_ids_in(star, night) {
-      @estimates.row(id)?.report.reading is some(:between(_))
-    }
+    any row in @rows_in(star, night) { row.1.report.reading is :between(_) }
   }
 
   brightnesses = @estimate_ids_in(star, night).map(id => {
