@@ -291,15 +291,69 @@ pub fn State.estimates_of(self, star: Str, first: Date, last: Date) -> Estimates
 
 // ## Nights
 
-// The earliest night from `first` through `last` on which the star has an estimate of any kind.
+// Whether the star has an estimate of any kind in that night.
+pub spec fn State.is_observed(self, star: Str, night: Date) -> Bool {
+  any id: Text {
+    @estimates.row(id) is some(estimate) and is_in(estimate, star, night)
+  }
+}
+
+// The earliest night from `first` through `last` on which the star was observed.
 pub fn State.first_observed_night(self, star: Str, first: Date, last: Date) -> Date? {
-  earliest = @estimates_of(star, first, last).limit(1).values()
-  earliest.first().map(estimate => nights.night_of(estimate.report.observed_at))
+  claim if result is some(found) { first <= found <= last and @is_observed(star, found) }
+  claim every night: Date {
+    if first <= night <= last and @is_observed(star, night) {
+      result is some(found) and found <= night
+    }
+  }
+
+  id = try @first_estimate_id(star, nights.start_of(first), nights.end_of(last))
+  @estimates.read(id, estimate => nights.night_of(estimate.report.observed_at))
+    else panic("that id was just listed")
+}
+
+spec fn is_during(estimate: Estimate, star: Str, start: Moment, end: Moment) -> Bool {
+  estimate.star == star and start <= estimate.report.observed_at < end
+}
+
+// The star's earliest estimate from `start` until just before `end`.
+fn State.first_estimate_id(self, star: Str, start: Moment, end: Moment) -> Text? {
+  claim if result is some(id) {
+    @estimates.row(id) is some(found) and is_during(found, star, start, end)
+  }
+
+  claim every id: Text {
+    if @estimates.row(id) is some(other) and is_during(other, star, start, end) {
+      result is some(earliest)
+        and @estimates.row(earliest) is some(found)
+        and found.report.observed_at <= other.report.observed_at
+    }
+  }
+
+  walk = @estimates.all_by(it => it.star_and_time).from((star, start)).before((star, end))
+
+  // The prover only finds that the walk begins with the earliest once it's told which rows it has.
+  spec rows = walk.plan.rows
+  prove every id: Text {
+    if @estimates.row(id) is some(other) and is_during(other, star, start, end) {
+      rows.get(id) is not none
+    }
+  }
+
+  ids = walk.limit(1).keys()
+  prove if ids.size > 0 {
+    @estimates.row(ids[0]) is some(found) and is_during(found, star, start, end)
+  }
+
+  prove every id: Text {
+    if @estimates.row(id) is some(other) and is_during(other, star, start, end) { ids.size == 1 }
+  }
+
+  ids.first()
 }
 
 spec fn is_in(estimate: Estimate, star: Str, night: Date) -> Bool {
-  estimate.star == star
-    and nights.start_of(night) <= estimate.report.observed_at < nights.end_of(night)
+  is_during(estimate, star, nights.start_of(night), nights.end_of(night))
 }
 
 // Each of the star's estimates in that night, once. This looks at every row, and uses no index.
