@@ -7,7 +7,7 @@ import ./access { Observer, Reviewer }
 import ./charts { Chart, Comparisons, Revision }
 import ./names { PathName }
 import ./paging { PageSize }
-import ./state { database }
+import ./state { database, State }
 
 pub fn add_routes(edit router: http.Router<Text>) {
   router.write("POST /charts", create)
@@ -27,6 +27,13 @@ data ChartView is Json {
 }
 
 fn view(name: Str, chart: Chart) -> ChartView {
+  claim result.name == name
+    and result.star == chart.star
+    and result.revision == chart.revision
+    and result.comparisons == chart.comparisons
+    and result.reviewer == chart.reviewer
+    and result.published_at == chart.published_at
+
   Chart { star, revision, comparisons, reviewer, published_at } = chart
   ChartView { name, star, revision, comparisons, reviewer, published_at }
 }
@@ -43,6 +50,10 @@ fn create(caller: Reviewer, request: Request, new: NewChart) -> Response {
 data NewRevision is Json { based_on: Revision, comparisons: Comparisons }
 
 fn revise(caller: Reviewer, request: Request, name: Str, new: NewRevision) -> Response {
+  claim before State.revise_chart(_, _, its_name, based_on, comparisons) {
+    its_name == name and based_on == new.based_on and comparisons == new.comparisons
+  }
+
   database.write(request, caller, (state, tx) => {
     chart = state.revise_chart(tx, name, new.based_on, new.comparisons)
     Created(view(name, chart)).respond()
@@ -54,6 +65,15 @@ fn show(_: Observer, request: Request, name: Str) -> ChartView {
 }
 
 fn show_revision(_: Observer, request: Request, name: Str, revision: Int) -> ChartView {
+  claim if succeeds {
+    any State.chart_at(_, its_name, its_revision) returned found {
+      its_name == name
+        and its_revision == revision
+        and found is some(chart)
+        and result == view(name, chart)
+    }
+  }
+
   database.read(request, state => view(name, error.found(state.chart_at(name, revision))))
 }
 

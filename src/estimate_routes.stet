@@ -3,6 +3,7 @@ import error
 import json { Json }
 import time { Date }
 import server/http { Created, Reply, Request, Response }
+import server/saved_state { Tx }
 import server/verbs { Verbs }
 import ./access { Observer }
 import ./estimates { Computed, Estimate, Report }
@@ -29,7 +30,18 @@ data ComputedView {
 
 ComputedView is Json { writes_null = true }
 
+spec fn ComputedView.shows(self, computed: Computed) -> Bool {
+  @revision == computed.revision and match (@status, @magnitude, @fainter_than) {
+    (:measured, some(magnitude), none) => computed.brightness == :measured(magnitude)
+    (:limit, none, some(limit)) => computed.brightness == :limit(limit)
+    (:orphaned, none, none) => computed.brightness is :orphaned
+    else => false
+  }
+}
+
 fn computed_view(computed: Computed) -> ComputedView {
+  claim result.shows(computed)
+
   revision = computed.revision
   match computed.brightness {
     :measured(magnitude) => ComputedView { revision, status: :measured, magnitude }
@@ -49,7 +61,25 @@ data EstimateView is Json {
   current: ComputedView,
 }
 
+// All but `current` is as it was saved, and that is from the chart's latest revision.
+spec fn EstimateView.shows(self, state: State, saved: Estimate) -> Bool {
+  @report == saved.report
+    and @first.shows(saved.first)
+    and @star == saved.star
+    and @observer == saved.observer
+    and @logged_at == saved.logged_at
+    and nights.start_of(@night) <= saved.report.observed_at < nights.end_of(@night)
+    and state.charts.row(saved.report.chart) is some(chart)
+    and @current.shows(saved.report.computed_on(chart))
+}
+
+spec fn EstimateView.is_of_its_row(self, state: State) -> Bool {
+  state.estimates.row(@id) is some(saved) and @shows(state, saved)
+}
+
 fn view(state: State, id: Str, estimate: Estimate) -> EstimateView {
+  claim result.id == id and result.shows(state, estimate)
+
   Estimate { star, observer, logged_at, report, first } = estimate
   EstimateView {
     id,
@@ -64,15 +94,34 @@ fn view(state: State, id: Str, estimate: Estimate) -> EstimateView {
 }
 
 fn create(caller: Observer, request: Request, report: Report) -> Response {
+  claim before State.log_estimate(_, _, _, logged, _) { logged == report }
+
   database.write(request, caller, (state, tx) => {
     id = tx.new_id()
-    estimate = state.log_estimate(tx, id, report)
-    Created(view(state, id, estimate)).respond()
+    Created(log_and_view(edit state, tx, id, report)).respond()
   })
 }
 
+fn log_and_view(edit state: State, tx: Tx, id: Str, report: Report) -> EstimateView {
+  claim if succeeds { result.report == report and result.is_of_its_row(state) }
+
+  estimate = state.log_estimate(tx, id, report)
+  view(state, id, estimate)
+}
+
 fn show(_: Observer, request: Request, id: Str) -> EstimateView {
-  database.read(request, state => view(state, id, error.found(state.estimates.get(id))))
+  claim if succeeds {
+    any find(_, asked) returned found { asked == id and found == result }
+  }
+
+  database.read(request, state => find(state, id))
+}
+
+fn find(state: State, id: Str) -> EstimateView {
+  claim succeeds == (state.estimates.row(id) is not none)
+  claim if succeeds { result.id == id and result.is_of_its_row(state) }
+
+  view(state, id, error.found(state.estimates.get(id)))
 }
 
 // `from` and `to` are nights, and both are included.
@@ -87,11 +136,25 @@ data EstimatesPage { estimates: List<EstimateView>, next: Text? }
 EstimatesPage is Json { writes_null = true }
 
 fn list(_: Observer, request: Request, star: Str, wanted: WantedEstimates) -> EstimatesPage {
-  database.read(request, state => {
-    state.check_star_exists(star)
-    page = state.estimates_of(star, wanted.from, wanted.to)
-      .page(wanted.cursor, wanted.limit, (id, estimate) => view(state, id, estimate))
+  claim if succeeds {
+    any page_of(_, its_star, its_wanted) returned page {
+      its_star == star and its_wanted == wanted and page == result
+    }
+  }
 
-    EstimatesPage { estimates: page.items, next: page.next }
-  })
+  database.read(request, state => page_of(state, star, wanted))
+}
+
+fn page_of(state: State, star: Str, wanted: WantedEstimates) -> EstimatesPage {
+  // A proof doesn't know which rows are on which page, so that's only tested.
+  claim if succeeds {
+    every shown in result.estimates { shown.is_of_its_row(state) }
+  }
+
+  state.check_star_exists(star)
+  page = state.estimates_of(star, wanted.from, wanted.to)
+    .page(wanted.cursor, wanted.limit, (id, estimate) => (id, estimate))
+
+  estimates = page.items.map(((id, estimate)) => view(state, id, estimate))
+  EstimatesPage { estimates, next: page.next }
 }

@@ -32,6 +32,12 @@ data NightsPage { nights: List<NightView>, next: Date? }
 NightsPage is Json { writes_null = true }
 
 fn list(_: Observer, request: Request, star: Str, wanted: WantedNights) -> NightsPage {
+  claim if succeeds {
+    any page_of(_, its_star, its_wanted) returned page {
+      its_star == star and its_wanted == wanted and page == result
+    }
+  }
+
   database.read(request, state => page_of(state, star, wanted))
 }
 
