@@ -15,6 +15,10 @@ import ./night_routes
 import ./state { database }
 
 fn add_routes(edit router: http.Router<Text>) {
+  claim before http.Router.adds(_, route, _) {
+    route.entry is :credential | :staff or route.text == "GET /healthz"
+  }
+
   chart_routes.add_routes(edit router)
   estimate_routes.add_routes(edit router)
   night_routes.add_routes(edit router)
