@@ -1,6 +1,6 @@
 // Compares the server with a plain model, which is written from the spec and calls none of the
 // server's code. Unlike the server, it rewrites each estimate when its chart is revised.
-import server/scenarios
+import server/scenarios { kill, start }
 import ./scenes {
   between, client, fainter_than, post_chart, post_report, post_revision, with_server,
 }
@@ -12,15 +12,23 @@ type Milli = Int where -30_000 <= it <= 40_000
 type Share = Int where 0 <= it <= 1_000
 type Hour = Int where 0 <= it < 60  // since midnight at the start of 2027-02-01
 type Stars = [Milli?; 3]
+type PageSize = Int where 1 <= it <= 3
 
 const star_of_chart: [Str] = ["Mira", "Mira", "Algol"]
 
 data Sighting { chart: OneOfThree, hour: Hour, from: OneOfThree, share: Share, was_seen: Bool }
-type Step = log(Sighting) | revise(OneOfThree, Stars)
+type Step = log(Sighting) | revise(OneOfThree, Stars) | crash
 
 // `first` and `current` are a magnitude if the star was seen, and otherwise a limit.
 data Entry { id: Text, sighting: Sighting, first: Int, current: Int? }
-data Model { charts: List<Stars> = [], revisions: List<Int> = [], entries: List<Entry> = [] }
+data Published { chart: Int, revision: Int, stars: Stars }
+
+data Model {
+  charts: List<Stars> = [],
+  revisions: List<Int> = [],
+  history: List<Published> = [],
+  entries: List<Entry> = [],
+}
 
 fn Sighting.to(self) -> Int { (@from + 1) % 3 }
 
@@ -79,6 +87,7 @@ fn Model.revise(edit self, chart: Int, stars: Stars) {
   expect post_revision("rita", "{chart}", @revisions[chart], stars_json(stars)).status() == 201
   @revisions[chart] += 1
   @charts[chart] = stars
+  @history.push(Published { chart, revision: @revisions[chart], stars })
   for edit entry in @entries {
     if entry.sighting.chart == chart { entry.current = entry.sighting.value_on(stars) }
   }
@@ -116,8 +125,57 @@ fn Model.check_nights(self, star: Str) {
   expect page.int_at("nights.size") == listed
 }
 
-test "the server agrees with the model after any reports and revisions" (steps: [Step; 16])
-    with scenarios {
+fn Model.check_history(self) {
+  for published in @history {
+    shown = client("bo").get("/charts/{published.chart}/revisions/{published.revision}")
+    expect shown.int_at("revision") == published.revision
+    expect shown.json_at("comparisons") == stars_json(published.stars)
+  }
+}
+
+// One field of each item in a list, from all of its pages. `path` has a query already.
+fn across_pages(path: Str, list: Str, field: Str, limit: Int) -> List<Text> {
+  var found = List<Text>(), cursor = ""
+  loop {
+    page = client("bo").get("{path}&limit={limit}&cursor={cursor}")
+    size = page.int_at("{list}.size")
+    for i in 0..size { found.push(page.text_at("{list}.{i}.{field}")) }
+    if page.json_at("next") == "null" {
+      expect size <= limit
+      return found
+    }
+
+    expect size == limit and found.size <= 24  // There are no more steps than that.
+    cursor = page.text_at("next")
+  }
+}
+
+const nights: [Str] = ["2027-01-31", "2027-02-01", "2027-02-02"]
+
+fn Sighting.night(self) -> Int { (@hour + 12) / 24 }
+
+fn Model.check_pages(self, star: Str, from: Int, to: Int, limit: Int) {
+  // The sort is stable, so estimates with the same time are in the order they were logged.
+  entries = @entries
+    .filter(entry => star_of_chart[entry.sighting.chart] == star)
+    .filter(entry => from <= entry.sighting.night() <= to)
+    .sorted_by(entry => entry.sighting.hour)
+
+  var observed = entries.map(entry => "{nights[entry.sighting.night()]}")
+  observed.dedup()
+
+  range = "from={nights[from]}&to={nights[to]}"
+  expect across_pages("/stars/{star}/nights?{range}", "nights", "night", limit) == observed
+  expect across_pages("/stars/{star}/estimates?{range}", "estimates", "id", limit)
+    == entries.map(entry => entry.id)
+}
+
+test "the server agrees with the model after any reports, revisions and crashes" (
+  steps: [Step; 24],
+  from: OneOfThree,
+  to: OneOfThree,
+  limit: PageSize,
+) with scenarios {
   with_server(() => {
     var model = Model {}
     for chart, star in star_of_chart {
@@ -125,16 +183,26 @@ test "the server agrees with the model after any reports and revisions" (steps: 
       expect post_chart("rita", "{chart}", star, stars_json(stars)).status() == 201
       model.charts.push(stars)
       model.revisions.push(1)
+      model.history.push(Published { chart, revision: 1, stars })
     }
 
     for step in steps {
       match step {
         :log(sighting) => model.log(sighting)
         :revise(chart, stars) => model.revise(chart, stars)
+        :crash => {
+          kill()
+          start([])
+        }
       }
     }
 
     model.check_estimates()
-    for star in ["Mira", "Algol"] { model.check_nights(star) }
+    model.check_history()
+    for star in ["Mira", "Algol"] {
+      model.check_nights(star)
+      model.check_pages(star, 0, 2, limit)
+      model.check_pages(star, from, to, limit)
+    }
   })
 }
