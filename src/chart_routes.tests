@@ -14,6 +14,13 @@ test "a reviewer publishes a chart" {
   })
 }
 
+test "a higher role is a reviewer's too" {
+  with_server(() => {
+    expect post_chart("chief", "X1", "SS Cyg", `{"A":8}`).status() == 201
+    expect post_revision("chief", "X1", 1, `{"A":9}`).status() == 201
+  })
+}
+
 test "nobody else can publish a chart" {
   with_server(() => {
     expect post_chart("ann", "X1", "SS Cyg", `{"A":8}`).status() == 403
@@ -45,6 +52,22 @@ test "a chart with a bad comparison star is refused" {
     ] {
       expect post_chart("rita", "X1", "SS Cyg", comparisons).status() == 400
     }
+  })
+}
+
+fn many_stars(count: Int) -> Text {
+  "\{{List.filled_by(count, label => "\"{label}\":8").join(",")}}"
+}
+
+test "a chart may have 500 comparison stars, and a request 64 KiB" {
+  with_server(() => {
+    expect post_chart("rita", "X1", "Mira", many_stars(501)).status() == 400
+    expect post_chart("rita", "X1", "Mira", many_stars(500)).status() == 201
+    expect post_revision("rita", "X1", 1, many_stars(501)).status() == 400
+
+    body = `{"based_on":1,"comparisons":{}}`
+    expect client("rita").post("/charts/X1/revisions", body.pad_end(65_537)).status() == 413
+    expect client("rita").post("/charts/X1/revisions", body.pad_end(65_536)).status() == 201
   })
 }
 

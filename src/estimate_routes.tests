@@ -72,6 +72,7 @@ test "a report has to fit the latest revision of a chart" {
 
     expect post_report("ann", between("A", "A", "0.5")).status() == 400
     expect post_report("ann", between("A", "B", "1.5")).status() == 400
+    expect post_report("ann", between("A", "B", "0.5001")).status() == 400
   })
 }
 

@@ -35,6 +35,17 @@ test "every route but the health check needs a token" {
   })
 }
 
+test "a page has from 1 to 1,000 items" {
+  with_server(() => {
+    add_usual_chart()
+    for path in ["/charts", "/stars/SS%20Cyg/estimates", "/stars/SS%20Cyg/nights"] {
+      for (limit, status) in [(0, 400), (1, 200), (1_000, 200), (1_001, 400)] {
+        expect client("bo").get("{path}?limit={limit}").status() == status
+      }
+    }
+  })
+}
+
 test "a report can't name its own observer" {
   with_server(() => {
     add_usual_chart()
@@ -93,6 +104,20 @@ fn send_keyed_report(number: Int) -> Reply {
   client("ann")
     .with_header("idempotency-key", "key-{number}")
     .post("/estimates", report_json(between("A", "B", "0.5")))
+}
+
+test "another observer's idempotency key doesn't swallow my report" {
+  with_server(() => {
+    add_usual_chart()
+    first = send_keyed_report(1)
+    second = client("bo")
+      .with_header("idempotency-key", "key-1")
+      .post("/estimates", report_json(between("A", "B", "0.5")))
+
+    expect first.text_at("observer") == "ann" and second.text_at("observer") == "bo"
+    expect send_keyed_report(1).body == first.body
+    expect usual_night().int_at("nights.0.measured") == 2
+  })
 }
 
 // This runs many times, each with a different crash, power loss, full disk or failed sync.

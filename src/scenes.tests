@@ -13,7 +13,7 @@ fn token_lines(names: [Str], role: Int) -> Text {
 }
 
 pub fn with_server(scene: fn()) {
-  tokens = token_lines(observers, 0) + token_lines(reviewers, 1)
+  tokens = token_lines(observers, 0) + token_lines(reviewers, 1) + token_lines(["chief"], 2)
   scenarios.run(main.main, files: [("tokens.txt", tokens)], scene)
 }
 
