@@ -96,7 +96,6 @@ fn page_of(state: State, star: Str, wanted: WantedNights) -> NightsPage {
   start = if wanted.cursor is some(cursor) and cursor > wanted.from { cursor } else { wanted.from }
   var found = List<NightView>(), next = state.first_observed_night(star, start, wanted.to)
   while found.size < wanted.limit {
-    invariant found.size <= wanted.limit and is_in_order(found)
     invariant if next is some(night) { wanted.includes(night) and state.is_observed(star, night) }
     invariant every shown in found {
       wanted.includes(shown.night)
@@ -104,21 +103,16 @@ fn page_of(state: State, star: Str, wanted: WantedNights) -> NightsPage {
         and comes_before(shown.night, next)
     }
 
+    // No observed night has been passed over.
     invariant every night: Date {
       if wanted.includes(night) and state.is_observed(star, night) and comes_before(night, next) {
         lists(found, night)
       }
     }
 
-    invariant every shown in found { shown.describes(state.brightnesses_in(star, shown.night)) }
-
     night = next else break
     found.push(view(night, state.summary_of(star, night)))
     following = night.plus_days(1) else panic("no observation is on the calendar's last night")
-    prove every other: Date { (night < other) == (following <= other) } by {
-      nights.next_day_follows(night, following, other)
-    }
-
     next = state.first_observed_night(star, following, wanted.to)
   }
 

@@ -29,13 +29,6 @@ pub proof fn nights_do_not_overlap(at: ObservedAt, night: Date) {
   claim night_of(at) == night
 }
 
-pub proof fn nights_are_in_order(a: Date, b: Date) { claim (a < b) == (end_of(a) <= start_of(b)) }
-
-pub proof fn next_day_follows(day: Date, following: Date, other: Date) {
-  require day.plus_days(1) == following
-  claim (day < other) == (following <= other)
-}
-
 // The counts are of the night's estimates of each kind.
 pub data Summary { average: Magnitude?, measured: Int, limits: Int, orphaned: Int }
 

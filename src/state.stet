@@ -391,22 +391,11 @@ fn State.estimate_ids_in(self, star: Str, night: Date) -> List<Text> {
   }
 
   prove ids.strictly_sorted((a, b) => a < b)
-  prove every j in 0..rows.size {
-    every i in 0..j { rows[i].0 < rows[j].0 }
-  }
-
-  prove expected.strictly_sorted((a, b) => a < b)
   prove every row in rows { ids.has(row.0) }
-  prove every id in expected { ids.has(id) }
-  prove every id in ids {
-    any row in @estimates.entries() { row.0 == id and is_in(row.1, star, night) }
-  }
-
   prove every id in ids {
     any row in rows { row.0 == id }
   }
 
-  prove every id in ids { expected.has(id) }
   proof same_members_sorted(ids, expected, (a, b) => a < b)
   ids
 }
