@@ -59,22 +59,51 @@ The estimate was first 8.300, and the last reply is:
 NOTES.md has the smaller rules, and the open questions.
 
 ## What's proved, and what's tested
-Proved, taking the store library at its word:
+Proved for every route that saves, including any that's added later. Each is also checked on every
+change as the server runs:
 - No route changes or removes a saved estimate. A new one names the user who logged it, and its first
   result is computed from its chart as it then stood.
+- Only a reviewer changes a chart. It starts at revision 1 and goes up by one, and each revision says
+  who published it and when. The one that's replaced is kept unchanged, and nothing else enters the
+  history.
+
+Proved of the arithmetic:
 - A magnitude is the exact interpolation, to the nearest thousandth, and lies between its two
   comparison stars. A fainter-than report never gets one, nor does an estimate that lacks a star.
-- An estimate's current result is computed from its chart's latest revision.
-- A revision succeeds only if it's based on the latest one. The one that it replaces is kept unchanged.
-- Every observation's time is in exactly one night, and the search for a star's night finds all of
-  its estimates and no others.
-- The average of a list of results is the mean of its magnitudes, to the nearest thousandth. Limits
+- Every observation's time is in exactly one night.
+- An average is the mean of its magnitudes, to the nearest thousandth, and lies among them. Limits
   don't move it, and a night in which nobody saw the star has none.
 
-Checked on every change as the server runs, and tested: only a reviewer changes a chart.
+Proved of today's routes:
+- A night's average and counts take each of the star's estimates in that night once, on the latest
+  revision of its chart, and take nothing else.
+- A page of nights has just the observed nights that were asked for, in order, up to its `next`. The
+  following page begins there, so no night is skipped or listed twice.
+- An estimate that's shown has its saved report, observer and first result, and a current result from
+  its chart's latest revision. Any saved estimate is found by its id.
+- Every revision of a chart can be read, and is the one that was asked for.
+- A reviewer's new chart is accepted just if its name is free, and a revision just if it's based on
+  the latest one. A report is accepted just if it fits its chart, is within the quota and is at most
+  five minutes ahead of the clock, and it's saved as it was received.
+- Every route but the health check asks for a token.
 
-Only tested: that a night's average is given each estimate's current result once; that valid requests
-are accepted; sign-in, paging, the quota and the JSON of requests and replies; and that races, crashes
-and disk faults lose no acknowledged write. The whole server is also compared with a plain model.
+Where the proofs stop:
+- They take the store and HTTP libraries at their word, such as who a token belongs to.
+- They begin with a request that has been read, and end before the reply is written as JSON.
+- They're about calls that return, and don't rule out a panic or a limit on memory or time.
+- Finding every revision rests on a chart's history having no gaps. That's proved of a new store and
+  of every change to it, but nothing checks it in data that was saved by an earlier build.
+- Two pages are proved to meet if the data is the same for both. A night that's first observed
+  between two requests is missed if it's before the cursor.
 
-On four cores, a million estimates took 360 MB of memory, and averaging them all in one night 0.7 s.
+Only tested:
+- Sign-in, the JSON of requests and replies, the rules for names, and idempotency keys.
+- Which estimates or charts are on which page of their lists, and reading a chart's latest revision.
+- That a new chart is saved as it was sent, and that a write's reply shows what it saved.
+- That races, crashes and disk faults lose no acknowledged write.
+
+The whole server is also compared with a plain model, on generated reports, revisions, crashes and
+pages. The quota is tested with a limit of 2, and not at its real size.
+
+On four cores, a million estimates took 180 MB of memory. Averaging them all in one night took 0.6 s,
+and 70 MB more.
