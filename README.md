@@ -90,6 +90,8 @@ Proved of today's routes:
 Where the proofs stop:
 - They take the store and HTTP libraries at their word, such as who a token belongs to.
 - They begin with a request that has been read, and end before the reply is written as JSON.
+- What's accepted or found is proved of the function that a handler calls. That the handler adds no
+  refusal of its own is only tested.
 - They're about calls that return, and don't rule out a panic or a limit on memory or time.
 - Finding every revision rests on a chart's history having no gaps. That's proved of a new store and
   of every change to it, but nothing checks it in data that was saved by an earlier build.
