@@ -1,5 +1,6 @@
 // These tests break each rule in `State.rules` on purpose. The routes never do, so nothing else
 // would notice if a rule were weakened or removed.
+import tasks
 import ./magnitudes { Magnitude }
 import ./readings { FainterThan }
 
@@ -138,4 +139,15 @@ test "each observer has a quota of their own" {
   _ = state.log_estimate(ann, "e2", report, quota: 2)
   expect state.log_estimate(ann, "e3", report, quota: 2) fails error.Error { status: 409, .. }
   expect state.log_estimate(bo, "e3", report, quota: 2).observer == "bo"
+}
+
+// A request has 256 MiB, which a few observers' quotas could outgrow. This is that case in small.
+test "a crowded night is averaged in little memory" {
+  var state = sample_state()
+  estimate = sample_estimate()
+  for id in 0..20_000 { state.estimates.insert("{id}", estimate) }
+
+  night = nights.night_of(estimate.report.observed_at)
+  limits = tasks.Limits { memory: 256 << 10 }
+  expect tasks.isolated(limits, () => state.summary_of("SS Cyg", night)).limits == 20_001
 }
