@@ -8,16 +8,27 @@ import server/auth
 import server/config
 import server/http
 import server/saved_state
+import server/store { Iter, Table }
 import ./access
 import ./chart_routes
 import ./estimate_routes
 import ./night_routes
-import ./state { database }
+import ./state { database, State }
 
 fn add_routes(edit router: http.Router<Text>) {
   claim before http.Router.adds(_, route, _) {
     route.entry is :credential | :staff or route.text == "GET /healthz"
   }
+
+  // Observers decide how many rows a range has, so no route collects a whole one. It takes a page,
+  // or loops over the rows. `first_estimate_id` collects just one.
+  claim never uses Iter.keys except [State.first_estimate_id]
+  claim never uses Iter.values
+  claim never uses Iter.to_list
+  claim never uses Iter.to_map
+  claim never uses Iter.map
+  claim never uses Table.keys_in
+  claim never uses Table.keys_in_by
 
   chart_routes.add_routes(edit router)
   estimate_routes.add_routes(edit router)
