@@ -107,5 +107,5 @@ Only tested:
 The whole server is also compared with a plain model, on generated reports, revisions, crashes and
 pages. The quota is tested with a limit of 2, and not at its real size.
 
-On four cores, a million estimates took 180 MB of memory. Averaging them all in one night took 0.6 s,
-and 70 MB more.
+On four cores, a million estimates took 180 MB of memory. Averaging them all in one night took 1.2 s,
+and no memory to speak of.

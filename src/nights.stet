@@ -48,22 +48,40 @@ pub spec fn Summary.describes(self, estimates: [Brightness]) -> Bool {
     }
 }
 
-pub fn summarize(estimates: [Brightness]) -> Summary {
-  claim result.describes(estimates)
-  claim (result.average is none) == (result.measured == 0)
+// A running total of a night's estimates, so that no list of them is needed. `total` is in
+// thousandths.
+pub data Tally { total: Int = 0, measured: Int = 0, limits: Int = 0, orphaned: Int = 0 }
 
-  var total = 0, measured = 0, limits = 0, orphaned = 0
-  for estimate in estimates {
-    match estimate {
-      :measured(magnitude) => {
-        total += magnitude.units
-        measured += 1
-      }
-      :limit(_) => limits += 1
-      :orphaned => orphaned += 1
-    }
+pub spec fn Tally.counts(self, estimates: [Brightness]) -> Bool {
+  @total == measured_total(estimates)
+    and @measured == estimates.count(each => each is :measured(_))
+    and @limits == estimates.count(each => each is :limit(_))
+    and @orphaned == estimates.count(each => each is :orphaned)
+}
+
+pub fn Tally.add(edit self, estimate: Brightness) {
+  claim every earlier: [Brightness] {
+    if (old self).counts(earlier) { @counts(earlier + [estimate]) }
   }
 
+  match estimate {
+    :measured(magnitude) => {
+      @total += magnitude.units
+      @measured += 1
+    }
+    :limit(_) => @limits += 1
+    :orphaned => @orphaned += 1
+  }
+}
+
+pub fn Tally.summary(self) -> Summary {
+  claim every estimates: [Brightness] {
+    if @counts(estimates) { result.describes(estimates) }
+  }
+
+  claim (result.average is none) == (result.measured == 0)
+
+  Tally { total, measured, limits, orphaned } = self
   if measured == 0 { return Summary { average: none, measured, limits, orphaned } }
 
   average = Thousandths.units((2 * total + measured).floor_div(2 * measured))
@@ -90,11 +108,14 @@ proof fn total_is_bounded(estimates: [Brightness], units: Int) {
 }
 
 // Nobody's failure to see a star can move its average, or give it one.
-pub proof fn limits_leave_the_average_alone(estimates: [Brightness], at: Size) {
+pub proof fn limits_leave_the_average_alone(
+  estimates: [Brightness],
+  at: Size,
+  with_it: Summary,
+  without_it: Summary,
+) {
   require at < estimates.size and estimates[at] is :limit(_)
-  claim if summarize(estimates) returns with_it {
-    if summarize(estimates[..at] + estimates[at + 1..]) returns without_it {
-      with_it.average == without_it.average
-    }
-  }
+  require with_it.describes(estimates)
+  require without_it.describes(estimates[..at] + estimates[at + 1..])
+  claim with_it.average == without_it.average
 }

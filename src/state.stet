@@ -7,7 +7,7 @@ import ./access
 import ./charts { Chart, ChartIndexes, Comparisons }
 import ./estimates { Computed, Estimate, EstimateIndexes, Report }
 import ./names { Name }
-import ./nights { Summary }
+import ./nights { Summary, Tally }
 import ./readings { Brightness }
 
 pub type State {
@@ -370,36 +370,6 @@ pub spec fn State.brightnesses_in(self, star: Str, night: Date) -> [Brightness] 
   @rows_in(star, night).map(row => @latest_brightness(row.1.report))
 }
 
-fn State.estimate_ids_in(self, star: Str, night: Date) -> List<Text> {
-  claim every id in result {
-    @estimates.row(id) is some(estimate) and is_in(estimate, star, night)
-  }
-
-  claim every id: Text {
-    if @estimates.row(id) is some(estimate) and is_in(estimate, star, night) { result.has(id) }
-  }
-
-  claim result == @rows_in(star, night).map(row => row.0)
-
-  ids = @estimates.all_with_key(it => it.star_and_night, (star, night)).keys()
-
-  // Both lists are in the order of their ids, and have the same ones.
-  spec rows = @rows_in(star, night)
-  spec expected = rows.map(row => row.0)
-  prove every id in ids {
-    @estimates.row(id) is some(estimate) and is_in(estimate, star, night)
-  }
-
-  prove ids.strictly_sorted((a, b) => a < b)
-  prove every row in rows { ids.has(row.0) }
-  prove every id in ids {
-    any row in rows { row.0 == id }
-  }
-
-  proof same_members_sorted(ids, expected, (a, b) => a < b)
-  ids
-}
-
 pub fn State.summary_of(self, star: Str, night: Date) -> Summary {
   claim result.describes(@brightnesses_in(star, night))
 
@@ -408,10 +378,31 @@ pub fn State.summary_of(self, star: Str, night: Date) -> Summary {
     any row in @rows_in(star, night) { row.1.report.reading is :between(_) }
   }
 
-  brightnesses = @estimate_ids_in(star, night).map(id => {
-    @estimates.read(id, estimate => @current(estimate.report).brightness)
-      else panic("that id was just listed")
-  })
+  spec rows = @rows_in(star, night)
+  spec brightnesses = @brightnesses_in(star, night)
+  spec var done = 0
+  var tally = Tally {}
+  for row in @estimates.all_with_key(it => it.star_and_night, (star, night)) {
+    // The walk goes in the order of the ids, as `rows` does.
+    invariant 0 <= done <= rows.size
+    invariant every i in done..rows.size { _rest.rows_left().has(rows[i].0) }
+    invariant every id: Text {
+      if _rest.rows_left().has(id) {
+        any i in done..rows.size { rows[i].0 == id }
+      }
+    }
 
-  nights.summarize(brightnesses)
+    invariant tally.counts(brightnesses[..done])
+
+    prove done < rows.size and row.key() == rows[done].0
+    brightness = @current(row.value().report).brightness
+    prove brightness == brightnesses[done]
+    prove brightnesses[..done + 1] == brightnesses[..done] + [brightness]
+    tally.add(brightness)
+    spec done += 1
+  }
+
+  prove done == rows.size
+  prove brightnesses[..done] == brightnesses
+  tally.summary()
 }
