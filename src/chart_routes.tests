@@ -163,3 +163,12 @@ test "a name is accepted just if it can be used in a path" {
     }
   })
 }
+
+test "a pasted name can't hide a character that makes it another name" {
+  with_server(() => {
+    add_usual_chart()
+    expect post_chart("rita", "X2", "SS\u{a0}Cyg", `{"A":8}`).status() == 400
+    expect post_chart("rita", "\u{feff}X1", "SS Cyg", `{"A":8}`).status() == 400
+    expect post_revision("rita", "X1", 1, "\{\"A\":8,\"B\u{200b}\":9}").status() == 400
+  })
+}
