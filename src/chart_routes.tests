@@ -1,5 +1,6 @@
 import json
 import tasks
+import unicode
 import server/scenarios { anonymous, kill, start }
 import ./scenes { add_usual_chart, client, post_chart, post_revision, with_server }
 
@@ -170,5 +171,44 @@ test "a pasted name can't hide a character that makes it another name" {
     expect post_chart("rita", "X2", "SS\u{a0}Cyg", `{"A":8}`).status() == 400
     expect post_chart("rita", "\u{feff}X1", "SS Cyg", `{"A":8}`).status() == 400
     expect post_revision("rita", "X1", 1, "\{\"A\":8,\"B\u{200b}\":9}").status() == 400
+  })
+}
+
+// The first and last characters of some of the ranges that have this Unicode property.
+fn samples_of(property: Str) -> List<Char> {
+  ends = unicode.property_ranges(property) else panic("Unicode has that property")
+  ends.first_items(30).filter_map(code => Char.of(u32(code)))
+}
+
+// The statuses for a text as a new chart's name, its star and its label, and as a revision's label.
+fn statuses_as_new_name(text: Str) -> List<Int> {
+  comparisons = json.object().put(text, 8).finish()
+  revision = client("bo").get("/charts/X1").int_at("revision")
+  [
+    post_empty_chart(text, "Mira").status(),
+    post_empty_chart("star {text.percent_encode()}", text).status(),
+    post_chart("rita", "label {text.percent_encode()}", "Mira", comparisons).status(),
+    post_revision("rita", "X1", revision, comparisons).status(),
+  ]
+}
+
+test "no new name has a character that a reader can't see" {
+  with_server(() => {
+    add_usual_chart()
+    property = each("Control", "Format", "Private_Use", "Unassigned", "Separator", "DI")
+    for char in samples_of(property).filter(char => char != ' ') {
+      expect statuses_as_new_name("a{char}b") == [400, 400, 400, 400]
+    }
+  })
+}
+
+test "a new name may have any script's letters, digits and signs" {
+  with_server(() => {
+    add_usual_chart()
+    property = each("Greek", "Han", "Arabic", "Spacing_Mark", "Number", "Math_Symbol")
+    for char in Set.of(samples_of(property)) {
+      if unicode.category(char) is :format { continue }  // Arabic has some that can't be seen.
+      expect statuses_as_new_name("a{char} b") == [201, 201, 201, 201]
+    }
   })
 }
