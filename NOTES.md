@@ -36,6 +36,8 @@
 - Two identical reports are two estimates, unless they share an idempotency key.
 - Names of stars, charts and comparison stars are 1 to 64 bytes of printable text, with no slash or
   outer spaces, and aren't "." or "..". They're compared exactly: "u Her" isn't "U Her".
+- A new name can't have an invisible, private or unassigned character, or any space but the plain
+  one. A chart that already has such a name keeps it, and may use again any label that it has had.
 - A new chart's name and its star's can't have "." or ".." as a whole part between semicolons or
   backslashes, as "..;" and "a;." do, since no path could name them.
 - A chart keeps its name and its star, and is never removed. It has up to 500 comparison stars, and a

@@ -82,9 +82,10 @@ Proved of today's routes:
 - An estimate that's shown has its saved report, observer and first result, and a current result from
   its chart's latest revision. Any saved estimate is found by its id.
 - Every revision of a chart can be read, and is the one that was asked for.
-- A reviewer's new chart is accepted just if its name is free, and a revision just if it's based on
-  the latest one. A report is accepted just if it fits its chart, is within the quota and is at most
-  five minutes ahead of the clock, and it's saved as it was received.
+- A reviewer's new chart is accepted just if its name is free. A revision with valid labels is
+  accepted just if it's based on the latest one.
+- A report is accepted just if it fits its chart, is within the quota and is at most five minutes
+  ahead of the clock, and it's saved as it was received.
 - Every route but the health check asks for a token.
 
 Where the proofs stop:

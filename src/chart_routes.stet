@@ -4,7 +4,7 @@ import json { Json }
 import server/http { Created, Reply, Request, Response }
 import server/verbs { Verbs }
 import ./access { Observer, Reviewer }
-import ./charts { Chart, Comparisons, Revision }
+import ./charts { Chart, Comparisons, NewComparisons, Revision }
 import ./names { PathName }
 import ./paging { PageSize }
 import ./state { database, State }
@@ -38,7 +38,7 @@ fn view(name: Str, chart: Chart) -> ChartView {
   ChartView { name, star, revision, comparisons, reviewer, published_at }
 }
 
-data NewChart is Json { name: PathName, star: PathName, comparisons: Comparisons }
+data NewChart is Json { name: PathName, star: PathName, comparisons: NewComparisons }
 
 fn create(caller: Reviewer, request: Request, new: NewChart) -> Response {
   database.write(request, caller, (state, tx) => {

@@ -6,6 +6,11 @@ import ./names { Name }
 // Each comparison star's magnitude, by its label on the chart.
 pub type Comparisons = Map<Name, Magnitude> where it.size <= 500, "can have at most 500 stars"
 
+// A new chart's. A revision may also have any label that its chart has had.
+pub type NewComparisons = Comparisons
+  where it.all((label, _) => names.is_visible(label)),
+    "can't have a label with an invisible character or an unusual space"
+
 pub type Revision = Int where it >= 1
 
 // One revision of a chart.

@@ -17,10 +17,18 @@ fn is_name(text: Str) -> Bool {
 expect ["SS Cyg", "δ Cep", "BD+40 4220", "a".repeat(64)].all(text => is_name(text))
 expect not ["", " A", "A ", "A/B", ".", "..", "A\nB", "a".repeat(65)].any(text => is_name(text))
 
-// A new chart's name and its star's have to work as one segment of a URL's path. This isn't part of
-// Name, since a chart that was saved before the rule still has to load.
+// The rules below are for new names. They aren't part of Name, since a chart that was saved before
+// them still has to load.
+
+// A no-break or zero-width space would make a second name that looks just like the first.
+pub fn is_visible(text: Str) -> Bool {
+  text.chars.all(char => unicode.is_printable(char) and not unicode.is_default_ignorable(char))
+}
+
+// A new chart's name and its star's also have to work as one segment of a URL's path.
 pub type PathName = Name
-  where not has_dot_part(it), "can't have . or .. by itself beside a semicolon or a backslash"
+  where is_visible(it), "can't have an invisible character or an unusual space",
+    not has_dot_part(it), "can't have . or .. by itself beside a semicolon or a backslash"
 
 const part_separators = ascii_set(";\\")
 

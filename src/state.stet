@@ -173,8 +173,10 @@ pub fn State.revise_chart(
   based_on: Int,
   comparisons: Comparisons,
 ) -> Chart {
-  claim succeeds
-    == (tx.role >= access.reviewer_role and (old @charts).row(name)?.revision == based_on)
+  spec may_revise =
+    tx.role >= access.reviewer_role and (old @charts).row(name)?.revision == based_on
+  claim if succeeds { may_revise }
+  claim if may_revise and comparisons.all((label, _) => names.is_visible(label)) { succeeds }
   claim if succeeds {
     @charts.row(name) == result and result.comparisons == comparisons
   }
@@ -183,6 +185,11 @@ pub fn State.revise_chart(
   latest = error.found(@charts.get(name))
   if latest.revision != based_on {
     fail error.conflict("That isn't the chart's latest revision.", code: "stale_revision")
+  }
+
+  // An older label has to stay usable, or its estimates would be orphaned for good.
+  if not comparisons.all((label, _) => names.is_visible(label) or @has_had_label(name, label)) {
+    fail error.bad_request("A new label can't have an invisible character or an unusual space.")
   }
 
   revision = latest.revision + 1
@@ -197,6 +204,11 @@ pub fn State.revise_chart(
   @superseded.insert((name, latest.revision), latest)
   @charts.put(name, chart)
   chart
+}
+
+fn State.has_had_label(self, name: Str, label: Str) -> Bool {
+  @charts.read(name, chart => chart.comparisons.has(label)) == true
+    or @superseded.all().under(name).any(row => row.read(chart => chart.comparisons.has(label)))
 }
 
 pub fn State.chart_at(self, name: Str, revision: Int) -> Chart? {

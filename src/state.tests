@@ -151,3 +151,15 @@ test "a crowded night is averaged in little memory" {
   limits = tasks.Limits { memory: 256 << 10 }
   expect tasks.isolated(limits, () => state.summary_of("SS Cyg", night)).limits == 20_001
 }
+
+test "a chart may keep, drop and restore an older label that a new chart couldn't have" {
+  var state = sample_state()
+  rita = saved_state.fake_tx("rita", Moment.epoch(), 1)
+  (older, plain) = (Map<Name, Magnitude>.of_pairs([("B\u{200b}", 9)]), sample_chart(1).comparisons)
+  state.charts.insert("X10", Chart { ..sample_chart(1), comparisons: older })
+  for index, comparisons in [older, plain, older] {
+    expect state.revise_chart(rita, "X10", index + 1, comparisons).comparisons == comparisons
+  }
+
+  expect state.revise_chart(rita, "X1", 2, older) fails error.Error { status: 400, .. }
+}
