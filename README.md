@@ -70,7 +70,7 @@ change as the server runs:
 Proved of the arithmetic:
 - A magnitude is the exact interpolation, to the nearest thousandth, and lies between its two
   comparison stars. A fainter-than report never gets one, nor does an estimate that lacks a star.
-- Every observation's time is in exactly one night.
+- Every observation's time is in exactly one night, and a range that's left open takes in that night.
 - An average is the mean of its magnitudes, to the nearest thousandth, and lies among them. Limits
   don't move it, and a night in which nobody saw the star has none.
 
@@ -83,9 +83,9 @@ Proved of today's routes:
   its chart's latest revision. Any saved estimate is found by its id.
 - Every revision of a chart can be read, and is the one that was asked for.
 - A reviewer's new chart is accepted just if its name is free. A revision with valid labels is
-  accepted just if it's based on the latest one.
-- A report is accepted just if it fits its chart, is within the quota and is at most five minutes
-  ahead of the clock, and it's saved as it was received.
+  accepted just if it's based on the latest one. Each is saved as it was received.
+- A report is accepted just if it fits its chart, is within the quota of a million and is at most
+  five minutes ahead of the clock, and it's saved as it was received.
 - Every route but the health check asks for a token.
 
 Where the proofs stop:
@@ -102,7 +102,7 @@ Where the proofs stop:
 Only tested:
 - Sign-in, the JSON of requests and replies, the rules for names, and idempotency keys.
 - Which estimates or charts are on which page of their lists, and reading a chart's latest revision.
-- That a new chart is saved as it was sent, and that a write's reply shows what it saved.
+- That a write's reply shows what it saved.
 - That races, crashes and disk faults lose no acknowledged write.
 
 The whole server is also compared with a plain model, on generated reports, revisions, crashes and

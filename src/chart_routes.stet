@@ -41,6 +41,10 @@ fn view(name: Str, chart: Chart) -> ChartView {
 data NewChart is Json { name: PathName, star: PathName, comparisons: NewComparisons }
 
 fn create(caller: Reviewer, request: Request, new: NewChart) -> Response {
+  claim before State.add_chart(_, _, name, star, comparisons) {
+    name == new.name and star == new.star and comparisons == new.comparisons
+  }
+
   database.write(request, caller, (state, tx) => {
     chart = state.add_chart(tx, new.name, new.star, new.comparisons)
     Created(view(new.name, chart)).respond()

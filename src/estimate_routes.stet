@@ -94,7 +94,9 @@ fn view(state: State, id: Str, estimate: Estimate) -> EstimateView {
 }
 
 fn create(caller: Observer, request: Request, report: Report) -> Response {
-  claim before State.log_estimate(_, _, _, logged, _) { logged == report }
+  claim before State.log_estimate(_, _, _, logged, quota) {
+    logged == report and quota == 1_000_000
+  }
 
   database.write(request, caller, (state, tx) => {
     id = tx.new_id()

@@ -24,6 +24,10 @@ pub fn night_of(at: ObservedAt) -> Date {
   Date.from_day_number((at - 12h).seconds().floor_div(24h.seconds()))
 }
 
+pub proof fn an_open_range_has_every_night(at: ObservedAt) {
+  claim earliest <= night_of(at) <= latest
+}
+
 pub proof fn nights_do_not_overlap(at: ObservedAt, night: Date) {
   require start_of(night) <= at < end_of(night)
   claim night_of(at) == night
