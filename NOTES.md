@@ -7,6 +7,16 @@
   Julian day does. That is after dark for them, so one evening's work can fall in two nights.
 - **Should each observer count once in a night's average?** Today each estimate does, so someone who
   logs ten weighs ten times as much as someone who logs one.
+- **Should one observer's reports of a star in a night be limited?** Today only the quota limits
+  them. An average reads them all, so a flood would slow that star's list of nights for good, by about
+  a second for each million, and sixty such reads at once made another reader of it wait 18 s.
+- **Should a reviewer be able to rename a chart or correct its star?** Today neither can change, so
+  estimates under a misspelled star never join the real one's averages. And if an earlier build
+  accepted a name such as "..;", that chart can't be revised, or that star's nights read.
+- **Should a report say which revision the observer used?** Today it names only labels. If a revision
+  gives a label to a different star, old and late reports silently take that star's magnitude.
+- **Should reviewers have a quota?** Today they may publish any number of charts and revisions, of up
+  to about 70 KB each in memory. Once memory is full, everyone's reports get 507.
 
 ## Rules that must always hold
 1. My report and its first magnitude stay exactly as they were saved, whatever happens later.
@@ -42,6 +52,8 @@
   backslashes, as "..;" and "a;." do, since no path could name them.
 - A chart keeps its name and its star, and is never removed. It has up to 500 comparison stars, and a
   revision with none withdraws it until the next. A star with no chart gets 404.
+- A page of charts or estimates ends early if its items are large, so only a null `next` ends a list.
+  Those lists take a malformed cursor as the first page, and the list of nights gives it 400.
 - Each user may log 1,000,000 estimates. A request's body may be 64 KiB.
 - Any role from 1 up is a reviewer's, and reviewers may log estimates too. A change to the tokens file
   takes effect when the server restarts.

@@ -87,6 +87,7 @@ Proved of today's routes:
 - A report is accepted just if it fits its chart, is within the quota of a million and is at most
   five minutes ahead of the clock, and it's saved as it was received.
 - Every route but the health check asks for a token.
+- No route asks the store for a whole range of rows as a list, apart from one lookup of a single id.
 
 Where the proofs stop:
 - They take the store and HTTP libraries at their word, such as who a token belongs to.
@@ -103,10 +104,12 @@ Only tested:
 - Sign-in, the JSON of requests and replies, the rules for names, and idempotency keys.
 - Which estimates or charts are on which page of their lists, and reading a chart's latest revision.
 - That a write's reply shows what it saved.
+- That the memory for an average doesn't grow with its night.
 - That races, crashes and disk faults lose no acknowledged write.
 
 The whole server is also compared with a plain model, on generated reports, revisions, crashes and
 pages. The quota is tested with a limit of 2, and not at its real size.
 
 On four cores, a million estimates took 180 MB of memory. Averaging them all in one night took 1.2 s,
-and no memory to speak of.
+and no memory to speak of. A report that's sent with an idempotency key takes about 1 KB more for a
+day, so one observer's whole quota can take 1.1 GB.
