@@ -1,22 +1,10 @@
 # Notes
 
 ## Open questions
-- **Can an observer withdraw a mistaken report?** The spec only says that reports stay unchanged, so
-  nothing edits or removes one, and a typing mistake stays in its night's average.
-- **Are there observers in East Asia or Australia?** A night ends at noon UTC for everyone, as the
-  Julian day does. That is after dark for them, so one evening's work can fall in two nights.
-- **Should each observer count once in a night's average?** Today each estimate does, so someone who
-  logs ten weighs ten times as much as someone who logs one.
-- **Should one observer's reports of a star in a night be limited?** Today only the quota limits
-  them. An average reads them all, so a flood would slow that star's list of nights for good, by about
-  a second for each million, and sixty such reads at once made another reader of it wait 18 s.
-- **Should a reviewer be able to rename a chart or correct its star?** Today neither can change, so
-  estimates under a misspelled star never join the real one's averages. And if an earlier build
-  accepted a name such as "..;", that chart can't be revised, or that star's nights read.
-- **Should a report say which revision the observer used?** Today it names only labels. If a revision
-  gives a label to a different star, old and late reports silently take that star's magnitude.
-- **Should reviewers have a quota?** Today they may publish any number of charts and revisions, of up
-  to about 70 KB each in memory. Once memory is full, everyone's reports get 507.
+- **Should the correction of a flagged estimate be flagged too?** Today it's active, as the ticket
+  says, so an observer can undo any flag by sending the same report as a correction.
+- **Should a reviewer be able to set aside an estimate that has had its ten flags?** Today, once the
+  tenth is lifted, it stays in its average unless its observer withdraws or corrects it.
 
 ## Rules that must always hold
 1. My report and its first magnitude stay exactly as they were saved, whatever happens later.
@@ -25,10 +13,15 @@
 3. Once a chart is revised, every estimate and average uses the new magnitudes. An estimate whose
    comparison star was dropped has no magnitude, and isn't averaged.
 4. A fainter-than report never enters an average, and a night with nothing else has no average.
-5. Each estimate belongs to exactly one night, and a night's average is the mean of its magnitudes.
+5. Each estimate belongs to exactly one night, and is in exactly one of that night's four counts. Only
+   active estimates enter its average, which is the mean of their magnitudes.
 6. Only a reviewer changes a chart, and never overwrites a revision that they haven't seen. Its
    revisions count up from 1, each says who published it and when, and all of them are kept.
 7. Nobody reads or writes without a token, and nobody logs a report under my name.
+8. Only I withdraw or correct my estimate, which is final, and only reviewers flag or unflag it. Its
+   history only grows.
+9. A correction happens wholly or not at all, so an estimate has at most one replacement, and the two
+   never both count.
 
 ## Other rules
 - Magnitudes run from -30 to 40. They and fractions have at most three decimal places, and a number
@@ -40,7 +33,7 @@
   or makes them equal, the estimate is still interpolated.
 - A report is computed on its chart's latest revision, whenever it was observed. It gets 422 if that
   lacks one of its stars, or if there's no such chart.
-- A fainter-than report's limit follows revisions too. If its star is dropped, it counts as orphaned.
+- A fainter-than report's limit follows revisions too. If its star is dropped, it's orphaned.
 - An observation's time needs an offset, is kept to the microsecond and is shown in UTC. It may be as
   old as the year 1, and at most five minutes ahead of the server's clock.
 - Two identical reports are two estimates, unless they share an idempotency key.
@@ -54,6 +47,13 @@
   revision with none withdraws it until the next. A star with no chart gets 404.
 - A page of charts or estimates ends early if its items are large, so only a null `next` ends a list.
   Those lists take a malformed cursor as the first page, and the list of nights gives it 400.
-- Each user may log 1,000,000 estimates. A request's body may be 64 KiB.
+- Each user may log 1,000,000 estimates, counting corrections and whatever their standing. The other
+  actions need no quota. A request's body may be 64 KiB.
+- A reason is kept as it was sent, even if it's only spaces. The control characters that it can't have
+  are Unicode's: U+0000 to U+001F and U+007F to U+009F.
+- An action is refused for its body (400), its id (404), its caller (403), the standing (409) and the
+  number of flags (409), in that order. But an observer who flags or unflags always gets 403. What's
+  in a correction's report is judged after all of those, even if it's malformed.
+- A reviewer may flag or unflag their own estimate.
 - Any role from 1 up is a reviewer's, and reviewers may log estimates too. A change to the tokens file
   takes effect when the server restarts.
