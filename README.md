@@ -83,7 +83,8 @@ Proved of today's routes:
   its chart's latest revision. Any saved estimate is found by its id.
 - Every revision of a chart can be read, and is the one that was asked for.
 - A reviewer's new chart is accepted just if its name is free. A revision with valid labels is
-  accepted just if it's based on the latest one. Each is saved as it was received.
+  accepted just if a reviewer bases it on the latest one, and each label is visible or one that the
+  chart has had. Each is saved as it was received.
 - A report is accepted just if it fits its chart, is within the quota of a million and is at most
   five minutes ahead of the clock, and it's saved as it was received.
 - Every route but the health check asks for a token.

@@ -173,10 +173,13 @@ pub fn State.revise_chart(
   based_on: Int,
   comparisons: Comparisons,
 ) -> Chart {
-  spec may_revise =
-    tx.role >= access.reviewer_role and (old @charts).row(name)?.revision == based_on
-  claim if succeeds { may_revise }
-  claim if may_revise and comparisons.all((label, _) => names.is_visible(label)) { succeeds }
+  claim succeeds
+    == (tx.role >= access.reviewer_role
+      and (old @charts).row(name)?.revision == based_on
+      and every label, _ in comparisons {
+        names.is_visible(label) or (old self).is_on_some_revision(name, label)
+      })
+
   claim if succeeds {
     @charts.row(name) == result and result.comparisons == comparisons
   }
@@ -206,9 +209,28 @@ pub fn State.revise_chart(
   chart
 }
 
+spec fn State.is_on_some_revision(self, name: Str, label: Str) -> Bool {
+  (@charts.row(name) is some(latest) and latest.comparisons.has(label)) or any revision: Int {
+    @superseded.row((name, revision)) is some(earlier) and earlier.comparisons.has(label)
+  }
+}
+
 fn State.has_had_label(self, name: Str, label: Str) -> Bool {
-  @charts.read(name, chart => chart.comparisons.has(label)) == true
-    or @superseded.all().under(name).any(row => row.read(chart => chart.comparisons.has(label)))
+  claim result == @is_on_some_revision(name, label)
+
+  if @charts.read(name, chart => chart.comparisons.has(label)) == true { return true }
+  for row in @superseded.all().under(name) {
+    // No revision that has the label has been passed over.
+    invariant every revision: Int {
+      if @superseded.row((name, revision)) is some(earlier) and earlier.comparisons.has(label) {
+        _rest.rows_left().has((name, revision))
+      }
+    }
+
+    if row.read(chart => chart.comparisons.has(label)) { return true }
+  }
+
+  false
 }
 
 pub fn State.chart_at(self, name: Str, revision: Int) -> Chart? {
