@@ -1,4 +1,4 @@
-// The routes that log and show estimates.
+// The routes that log and show estimates, and change their standings.
 import error
 import json { Json }
 import time { Date }
@@ -10,11 +10,13 @@ import ./estimates { Computed, Estimate, Report }
 import ./magnitudes { Magnitude }
 import ./nights
 import ./paging { PageSize }
+import ./standings { Action, Event, Reason, Standing }
 import ./state { database, State }
 
 pub fn add_routes(edit router: http.Router<Text>) {
   router.write("POST /estimates", create)
   router.read("GET /estimates/:id", show)
+  router.write("POST /estimates/:id/withdraw", withdraw)
   router.read("GET /stars/:star/estimates", list)
 }
 
@@ -59,6 +61,8 @@ data EstimateView is Json {
   report: Report,
   first: ComputedView,
   current: ComputedView,
+  standing: Standing,
+  history: List<Event>,
 }
 
 // All but `current` is as it was saved, and that is from the chart's latest revision.
@@ -68,6 +72,8 @@ spec fn EstimateView.shows(self, state: State, saved: Estimate) -> Bool {
     and @star == saved.star
     and @observer == saved.observer
     and @logged_at == saved.logged_at
+    and @standing == saved.standing
+    and @history == saved.history
     and nights.start_of(@night) <= saved.report.observed_at < nights.end_of(@night)
     and state.charts.row(saved.report.chart) is some(chart)
     and @current.shows(saved.report.computed_on(chart))
@@ -80,7 +86,7 @@ spec fn EstimateView.is_of_its_row(self, state: State) -> Bool {
 fn view(state: State, id: Str, estimate: Estimate) -> EstimateView {
   claim result.id == id and result.shows(state, estimate)
 
-  Estimate { star, observer, logged_at, report, first } = estimate
+  Estimate { star, observer, logged_at, report, first, standing, history } = estimate
   EstimateView {
     id,
     star,
@@ -90,6 +96,8 @@ fn view(state: State, id: Str, estimate: Estimate) -> EstimateView {
     report,
     first: computed_view(first),
     current: computed_view(state.current(report)),
+    standing,
+    history,
   }
 }
 
@@ -124,6 +132,25 @@ fn find(state: State, id: Str) -> EstimateView {
   claim if succeeds { result.id == id and result.is_of_its_row(state) }
 
   view(state, id, error.found(state.estimates.get(id)))
+}
+
+data Grounds is Json { reason: Reason }
+
+fn withdraw(caller: Observer, request: Request, id: Str, grounds: Grounds) -> Response {
+  database.write(request, caller, (state, tx) => {
+    http.json_of(200, act_and_view(edit state, tx, id, :withdraw, grounds.reason))
+  })
+}
+
+fn act_and_view(
+  edit state: State,
+  tx: Tx,
+  id: Str,
+  action: Action,
+  reason: Reason,
+) -> EstimateView {
+  estimate = state.act_on(tx, id, action, reason)
+  view(state, id, estimate)
 }
 
 // `from` and `to` are nights, and both are included.

@@ -6,6 +6,7 @@ import ./charts { Chart, Revision }
 import ./names { Name }
 import ./nights
 import ./readings { Brightness, Reading }
+import ./standings { Event, Standing }
 
 // The bounds are in seconds, and keep every observation's night within the calendar.
 pub type ObservedAt = Moment
@@ -22,7 +23,17 @@ pub fn Report.computed_on(self, chart: Chart) -> Computed {
 
 // Only the first result is saved. The current one is computed from the chart whenever it's read, so
 // a revision takes effect on all of its estimates at once, however many there are.
-pub data Estimate { star: Name, observer: Text, logged_at: Moment, report: Report, first: Computed }
+pub data Estimate {
+  star: Name,
+  observer: Text,
+  logged_at: Moment,
+  report: Report,
+  first: Computed,
+
+  // An estimate that was saved before these fields existed is read with their defaults.
+  standing: Standing = :active,
+  history: List<Event> = [],
+}
 
 pub data EstimateIndexes {
   observer: store.Index<Text>,

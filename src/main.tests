@@ -4,7 +4,7 @@ import server/access_test { Customer }
 import server/request_search
 import server/scenarios { Reply, anonymous }
 import ./scenes {
-  add_usual_chart, between, client, fainter_than, last_evening, log_report, post_chart,
+  add_usual_chart, between, client, fainter_than, last_evening, log_report, post_action, post_chart,
   post_revision, report_json, with_server,
 }
 
@@ -26,7 +26,7 @@ test "every route but the health check needs a token" {
         expect client("bo").get(path).status() == 200 and caller.get(path).status() == 401
       }
 
-      for path in ["/charts", "/charts/X1/revisions", "/estimates"] {
+      for path in ["/charts", "/charts/X1/revisions", "/estimates", "/estimates/{id}/withdraw"] {
         expect caller.post(path, `{}`).status() == 401
       }
     }
@@ -167,6 +167,8 @@ fn set_up_chart(name: Str) -> Customer {
     _ = log_report(observer, reading, chart: chart)
   }
 
+  mistake = log_report(observer, between("A", "B", "0.9"), chart: chart)
+  expect post_action(observer, mistake, "withdraw").status() == 200
   expect post_revision(reviewer, chart, 1, `{"A":8,"B":10}`).status() == 201
   Customer {
     people: [client(reviewer), client(observer)],

@@ -12,12 +12,20 @@ import ./state { database, State }
 
 pub fn add_routes(edit router: http.Router<Text>) { router.read("GET /stars/:star/nights", list) }
 
-data NightView { night: Date, average: Magnitude?, measured: Int, limits: Int, orphaned: Int }
+data NightView {
+  night: Date,
+  average: Magnitude?,
+  measured: Int,
+  limits: Int,
+  orphaned: Int,
+  excluded: Int,
+}
+
 NightView is Json { writes_null = true }
 
 fn view(night: Date, summary: Summary) -> NightView {
-  Summary { average, measured, limits, orphaned } = summary
-  NightView { night, average, measured, limits, orphaned }
+  Summary { average, measured, limits, orphaned, excluded } = summary
+  NightView { night, average, measured, limits, orphaned, excluded }
 }
 
 // `from` and `to` are both included. A cursor is the night that its page begins with.
@@ -57,12 +65,13 @@ spec fn is_in_order(views: [NightView]) -> Bool {
   }
 }
 
-spec fn NightView.describes(self, estimates: [Brightness]) -> Bool {
+spec fn NightView.describes(self, estimates: [Brightness?]) -> Bool {
   Summary {
     average: @average,
     measured: @measured,
     limits: @limits,
     orphaned: @orphaned,
+    excluded: @excluded,
   }.describes(estimates)
 }
 

@@ -22,7 +22,7 @@ test "a night's average takes in every observer and chart of its star, and no li
     _ = log_report("bo", fainter_than("C"), at: "2027-02-01T22:00:00Z")
     _ = log_report("bo", between("A", "B", "0.5"), at: "2027-02-01T22:00:00Z", chart: "M1")
     expect nights_page().json_at("nights")
-      == `[{"night":"2027-02-01","average":8.800,"measured":2,"limits":1,"orphaned":0}]`
+      == `[{"night":"2027-02-01","average":8.800,"measured":2,"limits":1,"orphaned":0,"excluded":0}]`
     expect client("bo").get("/stars/Algol/nights").status() == 404
   })
 }
@@ -32,7 +32,7 @@ test "a night with only fainter-than reports has no average" {
     add_usual_chart()
     for star in ["B", "C"] { _ = log_report("ann", fainter_than(star)) }
     expect nights_page().json_at("nights")
-      == `[{"night":"2027-02-28","average":null,"measured":0,"limits":2,"orphaned":0}]`
+      == `[{"night":"2027-02-28","average":null,"measured":0,"limits":2,"orphaned":0,"excluded":0}]`
   })
 }
 

@@ -33,18 +33,20 @@ pub proof fn nights_do_not_overlap(at: ObservedAt, night: Date) {
   claim night_of(at) == night
 }
 
-// The counts are of the night's estimates of each kind.
-pub data Summary { average: Magnitude?, measured: Int, limits: Int, orphaned: Int }
+// `excluded` counts the night's estimates that aren't active, and the others count the active ones
+// of each kind. Below, an estimate is given as its brightness, or as none if it's excluded.
+pub data Summary { average: Magnitude?, measured: Int, limits: Int, orphaned: Int, excluded: Int }
 
-spec fn measured_total(estimates: [Brightness]) -> Int {
-  estimates.sum(each => if each is :measured(magnitude) { magnitude.units } else { 0 })
+spec fn measured_total(estimates: [Brightness?]) -> Int {
+  estimates.sum(each => if each is some(:measured(magnitude)) { magnitude.units } else { 0 })
 }
 
 // The average is rounded to the nearest thousandth, and a tie to the fainter one.
-pub spec fn Summary.describes(self, estimates: [Brightness]) -> Bool {
-  @measured == estimates.count(each => each is :measured(_))
-    and @limits == estimates.count(each => each is :limit(_))
-    and @orphaned == estimates.count(each => each is :orphaned)
+pub spec fn Summary.describes(self, estimates: [Brightness?]) -> Bool {
+  @measured == estimates.count(each => each is some(:measured(_)))
+    and @limits == estimates.count(each => each is some(:limit(_)))
+    and @orphaned == estimates.count(each => each is some(:orphaned))
+    and @excluded == estimates.count(each => each is none)
     and match @average {
       some(average) =>
         -@measured < 2 * (average.units * @measured - measured_total(estimates)) <= @measured
@@ -54,71 +56,81 @@ pub spec fn Summary.describes(self, estimates: [Brightness]) -> Bool {
 
 // A running total of a night's estimates, so that no list of them is needed. `total` is in
 // thousandths.
-pub data Tally { total: Int = 0, measured: Int = 0, limits: Int = 0, orphaned: Int = 0 }
-
-pub spec fn Tally.counts(self, estimates: [Brightness]) -> Bool {
-  @total == measured_total(estimates)
-    and @measured == estimates.count(each => each is :measured(_))
-    and @limits == estimates.count(each => each is :limit(_))
-    and @orphaned == estimates.count(each => each is :orphaned)
+pub data Tally {
+  total: Int = 0,
+  measured: Int = 0,
+  limits: Int = 0,
+  orphaned: Int = 0,
+  excluded: Int = 0,
 }
 
-pub fn Tally.add(edit self, estimate: Brightness) {
-  claim every earlier: [Brightness] {
+pub spec fn Tally.counts(self, estimates: [Brightness?]) -> Bool {
+  @total == measured_total(estimates)
+    and @measured == estimates.count(each => each is some(:measured(_)))
+    and @limits == estimates.count(each => each is some(:limit(_)))
+    and @orphaned == estimates.count(each => each is some(:orphaned))
+    and @excluded == estimates.count(each => each is none)
+}
+
+pub fn Tally.add(edit self, estimate: Brightness?) {
+  claim every earlier: [Brightness?] {
     if (old self).counts(earlier) { @counts(earlier + [estimate]) }
   }
 
   match estimate {
-    :measured(magnitude) => {
+    some(:measured(magnitude)) => {
       @total += magnitude.units
       @measured += 1
     }
-    :limit(_) => @limits += 1
-    :orphaned => @orphaned += 1
+    some(:limit(_)) => @limits += 1
+    some(:orphaned) => @orphaned += 1
+    none => @excluded += 1
   }
 }
 
 pub fn Tally.summary(self) -> Summary {
-  claim every estimates: [Brightness] {
+  claim every estimates: [Brightness?] {
     if @counts(estimates) { result.describes(estimates) }
   }
 
   claim (result.average is none) == (result.measured == 0)
 
-  Tally { total, measured, limits, orphaned } = self
-  if measured == 0 { return Summary { average: none, measured, limits, orphaned } }
+  Tally { total, measured, limits, orphaned, excluded } = self
+  if measured == 0 {
+    return Summary { average: none, measured, limits, orphaned, excluded }
+  }
 
   average = Thousandths.units((2 * total + measured).floor_div(2 * measured))
-  Summary { average, measured, limits, orphaned }
+  Summary { average, measured, limits, orphaned, excluded }
 }
 
 // An average is never brighter or fainter than everyone saw the star.
-pub proof fn average_is_among_magnitudes(summary: Summary, estimates: [Brightness]) {
+pub proof fn average_is_among_magnitudes(summary: Summary, estimates: [Brightness?]) {
   require summary.describes(estimates)
   claim if summary.average is some(average) {
-    estimates.any(each => each is :measured(magnitude) and magnitude <= average)
-      and estimates.any(each => each is :measured(magnitude) and magnitude >= average)
+    estimates.any(each => each is some(:measured(magnitude)) and magnitude <= average)
+      and estimates.any(each => each is some(:measured(magnitude)) and magnitude >= average)
   }
 
   if summary.average is some(average) { total_is_bounded(estimates, average.units) }
 }
 
-proof fn total_is_bounded(estimates: [Brightness], units: Int) {
-  spec count = estimates.count(each => each is :measured(_))
-  claim estimates.any(each => each is :measured(magnitude) and magnitude.units <= units)
+proof fn total_is_bounded(estimates: [Brightness?], units: Int) {
+  spec count = estimates.count(each => each is some(:measured(_)))
+  claim estimates.any(each => each is some(:measured(magnitude)) and magnitude.units <= units)
     or measured_total(estimates) >= (units + 1) * count
-  claim estimates.any(each => each is :measured(magnitude) and magnitude.units >= units)
+  claim estimates.any(each => each is some(:measured(magnitude)) and magnitude.units >= units)
     or measured_total(estimates) <= (units - 1) * count
 }
 
 // Nobody's failure to see a star can move its average, or give it one.
 pub proof fn limits_leave_the_average_alone(
-  estimates: [Brightness],
+  estimates: [Brightness?],
   at: Size,
   with_it: Summary,
   without_it: Summary,
 ) {
-  require at < estimates.size and estimates[at] is :limit(_)
+  require at < estimates.size and estimates[at] is some(:limit(_))
   require with_it.describes(estimates)
   require without_it.describes(estimates[..at] + estimates[at + 1..])
   claim with_it.average == without_it.average

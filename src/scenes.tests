@@ -5,7 +5,7 @@ import server/scenarios { Reply, TestClient, as_user }
 import ./main
 
 // The access test needs people of its own for each of its two customers.
-const observers: [Str] = ["ann", "bo", "avocet-observer", "bittern-observer"]
+const observers: [Str] = ["ann", "bo", "bob", "cy", "avocet-observer", "bittern-observer"]
 const reviewers: [Str] = ["rita", "rex", "avocet-reviewer", "bittern-reviewer"]
 
 fn token_lines(names: [Str], role: Int) -> Text {
@@ -59,4 +59,20 @@ pub fn log_report(by: Str, reading: Str, at: Str = last_evening, chart: Str = "X
   reply = post_report(by, reading, at, chart)
   expect reply.status() == 201
   reply.text_at("id")
+}
+
+// Adds X1 and four estimates of one night, and returns their ids. They're 8.600 by ann, 8.650 by
+// bob and 8.700 by cy, and then cy's mistaken 12.100.
+pub fn add_night_with_mistake() -> [Text; 4] {
+  expect post_chart("rita", "X1", "SS Cyg", `{"A":8.4,"B":8.9,"C":11.9,"D":12.3}`).status() == 201
+  [
+    log_report("ann", between("A", "B", "0.4"), at: "2026-12-01T21:00:00Z"),
+    log_report("bob", between("A", "B", "0.5"), at: "2026-12-01T21:01:00Z"),
+    log_report("cy", between("A", "B", "0.6"), at: "2026-12-01T21:02:00Z"),
+    log_report("cy", between("C", "D", "0.5"), at: "2026-12-01T21:03:00Z"),
+  ]
+}
+
+pub fn post_action(by: Str, id: Str, action: Str, reason: Str = "wrong labels") -> Reply {
+  client(by).post("/estimates/{id}/{action}", json.object().put("reason", reason).finish())
 }

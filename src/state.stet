@@ -9,6 +9,7 @@ import ./estimates { Computed, Estimate, EstimateIndexes, Report }
 import ./names { Name }
 import ./nights { Summary, Tally }
 import ./readings { Brightness }
+import ./standings { Action, Event, Reason }
 
 pub type State {
   // The latest revision of each chart, by the chart's name.
@@ -76,8 +77,13 @@ pub State is saved_state.Stored {
     kept_was_replaced = tx.keeps_rule("only a replaced revision is superseded", was_replaced)
     proved require kept_was_replaced
 
-    reports_are_fixed = estimates.all_old_rows(before.estimates, _ => false)
-    kept_reports = tx.keeps_rule("a saved estimate never changes", reports_are_fixed)
+    reports_are_fixed = estimates.all_changes(before.estimates, (_, old_estimate, new_estimate) => {
+      was = old_estimate else return true
+      estimate = new_estimate else return false
+      was == Estimate { ..estimate, standing: was.standing, history: was.history }
+    })
+
+    kept_reports = tx.keeps_rule("what was logged never changes", reports_are_fixed)
     proved require kept_reports
 
     by_observer =
@@ -85,7 +91,8 @@ pub State is saved_state.Stored {
     kept_by_observer = tx.keeps_rule("an estimate names whoever logged it", by_observer)
     proved require kept_by_observer
 
-    fits_chart = estimates.all_changes(before.estimates, (_, _, new_estimate) => {
+    fits_chart = estimates.all_changes(before.estimates, (_, old_estimate, new_estimate) => {
+      if old_estimate is not none { return true }  // Its chart may have been revised since.
       estimate = new_estimate else return true
       charts.get(estimate.report.chart) is some(chart)
         and estimate.star == chart.star
@@ -95,6 +102,43 @@ pub State is saved_state.Stored {
 
     kept_fits_chart = tx.keeps_rule("an estimate's first result is from its chart", fits_chart)
     proved require kept_fits_chart
+
+    starts_active = estimates.all_changes(before.estimates, (_, old_estimate, new_estimate) => {
+      estimate = new_estimate else return true
+      old_estimate is not none or (estimate.standing is :active and estimate.history.is_empty())
+    })
+
+    kept_starts_active = tx.keeps_rule("a new estimate is active, with no history", starts_active)
+    proved require kept_starts_active
+
+    is_final = estimates.all_old_rows(before.estimates, was => was.standing is not :withdrawn)
+    kept_final = tx.keeps_rule("an observer's action is final", is_final)
+    proved require kept_final
+
+    is_recorded = estimates.all_changes(before.estimates, (_, old_estimate, new_estimate) => {
+      was = old_estimate else return true
+      estimate = new_estimate else return true
+      estimate.history.last() is some(event)
+        and estimate.history[..estimate.history.size - 1] == was.history
+        and event.action.leads_to == estimate.standing
+        and event.by == tx.user_id
+        and event.at == tx.now
+    })
+
+    kept_recorded = tx.keeps_rule("each action is added to its estimate's history", is_recorded)
+    proved require kept_recorded
+
+    by_right_user = estimates.all_changes(before.estimates, (_, old_estimate, new_estimate) => {
+      was = old_estimate else return true
+      estimate = new_estimate else return true
+      match estimate.standing {
+        :withdrawn => tx.user_id == was.observer
+        :active => false
+      }
+    })
+
+    kept_by_right_user = tx.keeps_rule("only the right user changes a standing", by_right_user)
+    proved require kept_by_right_user
 
     // Only the tests that break a rule on purpose skip the proof.
     if not tx.skips_proof {
@@ -323,6 +367,21 @@ pub fn State.estimates_of(self, star: Str, first: Date, last: Date) -> Estimates
     .before((star, nights.end_of(last)))
 }
 
+// ## Standings
+
+pub fn State.act_on(edit self, tx: Tx, id: Str, action: Action, reason: Reason) -> Estimate {
+  var estimate = error.found(@estimates.get(id))
+  if estimate.observer != tx.user_id { fail error.forbidden() }
+  if not standings.can_follow(action, estimate.standing) {
+    fail error.conflict("The estimate's standing doesn't allow that.", code: "wrong_standing")
+  }
+
+  estimate.standing = action.leads_to
+  estimate.history.push(Event { action, by: tx.user_id, at: tx.now, reason })
+  @estimates.put(id, estimate)
+  estimate
+}
+
 // ## Nights
 
 // Whether the star has an estimate of any kind in that night.
@@ -400,16 +459,23 @@ spec fn State.latest_brightness(self, report: Report) -> Brightness {
   report.reading.brightness(chart.comparisons)
 }
 
-pub spec fn State.brightnesses_in(self, star: Str, night: Date) -> [Brightness] {
-  @rows_in(star, night).map(row => @latest_brightness(row.1.report))
+spec fn State.counted_brightness(self, estimate: Estimate) -> Brightness? {
+  if estimate.standing is :active { @latest_brightness(estimate.report) } else { none }
+}
+
+// One for each of the night's estimates, which is none unless that estimate is active.
+pub spec fn State.brightnesses_in(self, star: Str, night: Date) -> [Brightness?] {
+  @rows_in(star, night).map(row => @counted_brightness(row.1))
 }
 
 pub fn State.summary_of(self, star: Str, night: Date) -> Summary {
   claim result.describes(@brightnesses_in(star, night))
 
-  // A night has no average unless somebody saw this star in it.
+  // A night has no average unless somebody saw this star in it, and their estimate is active.
   claim if result.average is not none {
-    any row in @rows_in(star, night) { row.1.report.reading is :between(_) }
+    any row in @rows_in(star, night) {
+      row.1.standing is :active and row.1.report.reading is :between(_)
+    }
   }
 
   spec rows = @rows_in(star, night)
@@ -429,7 +495,13 @@ pub fn State.summary_of(self, star: Str, night: Date) -> Summary {
     invariant tally.counts(brightnesses[..done])
 
     prove done < rows.size and row.key() == rows[done].0
-    brightness = @current(row.value().report).brightness
+    estimate = row.value()
+    brightness: Brightness? = if estimate.standing is :active {
+      @current(estimate.report).brightness
+    } else {
+      none
+    }
+
     prove brightness == brightnesses[done]
     prove brightnesses[..done + 1] == brightnesses[..done] + [brightness]
     tally.add(brightness)

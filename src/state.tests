@@ -28,7 +28,10 @@ fn sample_state() -> State {
 
 // Returns the rule that this edit to the sample State breaks.
 fn broken_rule(user: Str, role: Int, make_edit: fn(edit State)) -> Text? {
-  before = sample_state()
+  broken_rule_from(sample_state(), user, role, make_edit)
+}
+
+fn broken_rule_from(before: State, user: Str, role: Int, make_edit: fn(edit State)) -> Text? {
   var after = copy before, tx = saved_state.fake_tx(user, Moment.epoch(), role)
   make_edit(edit after)
   saved_state.run_rules(before, after, edit tx)
@@ -99,13 +102,66 @@ test "a superseded revision never changes" {
   expect broken_rule("rita", 1, state => state.superseded.put(("X1", 1), sample_chart(2))) == rule
 }
 
-test "a saved estimate never changes" {
-  rule = "a saved estimate never changes"
+test "what was logged never changes" {
+  rule = "what was logged never changes"
   expect broken_rule("ann", 0, state => state.estimates.remove("e1")) == rule
 
   var moved = sample_estimate()
   moved.report.observed_at -= 1h
   expect broken_rule("ann", 0, state => state.estimates.put("e1", moved)) == rule
+
+  // Nor can it change along with its standing.
+  var withdrawn = after_action(sample_estimate(), :withdraw, "ann")
+  withdrawn.first.revision = 1
+  expect broken_rule("ann", 0, state => state.estimates.put("e1", withdrawn)) == rule
+}
+
+// Takes the action without asking whether it's allowed.
+fn after_action(take estimate: Estimate, action: Action, by: Str) -> Estimate {
+  estimate.standing = action.leads_to
+  estimate.history.push(Event { action, by, at: Moment.epoch(), reason: "doubtful" })
+  estimate
+}
+
+// Returns the rule that's broken if e1 changes from one value to another.
+fn rule_against(user: Str, role: Int, was: Estimate, estimate: Estimate) -> Text? {
+  var before = sample_state()
+  before.estimates.put("e1", was)
+  broken_rule_from(before, user, role, state => state.estimates.put("e1", estimate))
+}
+
+test "a new estimate is active, with no history" {
+  var estimate = after_action(sample_estimate(), :withdraw, "ann")
+  if each(true, false) { estimate.standing = :active } else { estimate.history.clear() }
+  expect broken_rule("ann", 0, state => state.estimates.insert("e2", estimate))
+    == "a new estimate is active, with no history"
+}
+
+test "an observer's action is final" {
+  was = after_action(sample_estimate(), :withdraw, "ann")
+  expect rule_against("ann", 0, was, after_action(was, each(Action.all), "ann"))
+    == "an observer's action is final"
+}
+
+test "each action is added to its estimate's history" {
+  was = sample_estimate()
+  var estimate = after_action(was, :withdraw, "ann")
+  expect rule_against("ann", 0, was, estimate) is none
+
+  last = was.history.size
+  match each(0..4) {
+    0 => estimate.history.truncate(last)
+    1 => estimate.history[last].by = "bo"
+    2 => estimate.history[last].at -= 1h
+    else => estimate = after_action(estimate, :withdraw, "ann")
+  }
+
+  expect rule_against("ann", 0, was, estimate) == "each action is added to its estimate's history"
+}
+
+test "only the right user changes a standing" {
+  (rule, active) = ("only the right user changes a standing", sample_estimate())
+  expect rule_against("rita", 1, active, after_action(active, :withdraw, "rita")) == rule
 }
 
 test "an estimate names whoever logged it" {

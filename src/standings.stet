@@ -1,0 +1,24 @@
+// Whether an estimate counts, and the actions that change that.
+import json { Json }
+import unicode
+
+pub type Standing = active | withdrawn
+pub Standing is Json
+
+pub table Action | leads_to: Standing {
+  withdraw       | :withdrawn
+}
+
+pub table can_follow(action: Action, standing: Standing) -> Bool {
+  :withdraw | :active => true
+  _         | _       => false
+}
+
+pub type Reason = Text where is_reason(it), "must be 1 to 200 bytes, with no control characters"
+
+fn is_reason(text: Str) -> Bool {
+  1 <= text.size <= 200 and text.chars.all(char => unicode.category(char) is not :control)
+}
+
+// One entry in an estimate's history.
+pub data Event is Json { action: Action, by: Text, at: Moment, reason: Reason }

@@ -1,0 +1,104 @@
+// Tests of the actions on an estimate, through the server.
+import server/scenarios { Reply }
+import ./scenes { add_night_with_mistake, client, post_action, post_revision, with_server }
+
+with scenarios
+
+fn shown(id: Str) -> Reply { client("bo").get("/estimates/{id}") }
+
+// A night's average, and then its `measured`, `limits`, `orphaned` and `excluded`.
+fn night(date: Str = "2026-12-01") -> Text {
+  page = client("bo").get("/stars/SS%20Cyg/nights?from={date}&to={date}")
+  fields = ["average", "measured", "limits", "orphaned", "excluded"]
+  fields.map(field => page.json_at("nights.0.{field}")).join(" ")
+}
+
+fn history_of(id: Str) -> List<Text> {
+  events = json.decode<List<Event>>(shown(id).json_at("history"))
+  events.map(event => "{event.action.name} by {event.by}: {event.reason}")
+}
+
+fn refusal(reply: Reply) -> Text { "{reply.status()} {reply.text_at("error")}" }
+
+test "a withdrawn estimate keeps its results, and leaves its night's average" {
+  with_server(() => {
+    [e1, e2, e3, e4] = add_night_with_mistake()
+    expect night() == "9.513 4 0 0 0"
+    expect shown(e4).text_at("standing") == "active" and history_of(e4).is_empty()
+
+    reply = post_action("cy", e4, "withdraw")
+    expect reply.status() == 200 and reply.body == shown(e4).body
+    expect reply.text_at("standing") == "withdrawn"
+    expect reply.json_at("first.magnitude") == "12.100"
+    expect reply.json_at("current.magnitude") == "12.100"
+    expect history_of(e4) == ["withdraw by cy: wrong labels"]
+    expect reply.text_at("history.0.at").starts_with("2027-03-01T09:")
+    expect night() == "8.650 3 0 0 1"
+
+    for (by, id) in [("ann", e1), ("bob", e2), ("cy", e3)] {
+      expect post_action(by, id, "withdraw").status() == 200
+    }
+
+    expect night() == "null 0 0 0 4"
+    expect client("bo").get("/stars/SS%20Cyg/estimates").json_at("estimates.3") == reply.body
+  })
+}
+
+test "nothing follows an observer's action" {
+  with_server(() => {
+    [_, _, _, e4] = add_night_with_mistake()
+    expect post_action("cy", e4, "withdraw").status() == 200
+
+    before = shown(e4).body
+    expect refusal(post_action("cy", e4, "withdraw")) == "409 wrong_standing"
+    expect post_action("ann", e4, "withdraw").status() == 403
+    expect shown(e4).body == before
+  })
+}
+
+test "a withdrawn orphan is only excluded, and stays so when its star returns" {
+  with_server(() => {
+    [_, _, _, e4] = add_night_with_mistake()
+    expect post_revision("rita", "X1", 1, `{"A":8.4,"B":8.9,"C":11.9}`).status() == 201
+    expect night() == "8.650 3 0 1 0"
+    expect post_action("cy", e4, "withdraw").status() == 200
+    expect night() == "8.650 3 0 0 1"
+
+    expect post_revision("rita", "X1", 2, `{"A":8.4,"B":8.9,"C":11.9,"D":12.3}`).status() == 201
+    expect shown(e4).json_at("current.magnitude") == "12.100"
+    expect night() == "8.650 3 0 0 1"
+  })
+}
+
+test "an action needs an estimate, and the right caller" {
+  with_server(() => {
+    [_, _, _, e4] = add_night_with_mistake()
+    before = shown(e4).body
+    for by in ["ann", "rita"] { expect post_action(by, e4, "withdraw").status() == 403 }
+
+    expect post_action("cy", "other", "withdraw").status() == 404
+    expect shown(e4).body == before
+  })
+}
+
+test "a reason is 1 to 200 bytes, with no control characters" {
+  with_server(() => {
+    [_, _, _, e4] = add_night_with_mistake()
+    expect client("cy").post("/estimates/{e4}/withdraw", `{}`).status() == 400
+    for reason in [
+      "",
+      "a".repeat(201),
+      "é".repeat(101),
+      "a\nb",
+      "\t",
+      "\u{0}",
+      "\u{7f}",
+      "\u{9f}",
+    ] {
+      expect post_action("cy", e4, "withdraw", reason).status() == 400
+    }
+
+    allowed = each<Text>("é".repeat(100), " ", "A/B\u{a0}\u{200f}")
+    expect post_action("cy", e4, "withdraw", allowed).text_at("history.0.reason") == allowed
+  })
+}
