@@ -1,5 +1,5 @@
 // Who may do what. Everyone who is signed in may read everything and log estimates, and reviewers
-// may also publish charts.
+// may also publish charts and flag estimates.
 import server/http
 
 // The role in the tokens file that makes someone a reviewer. An observer's is 0.

@@ -5,7 +5,7 @@ import time { Date }
 import server/http { Created, Reply, Request, Response }
 import server/saved_state { Tx }
 import server/verbs { Verbs }
-import ./access { Observer }
+import ./access { Observer, Reviewer }
 import ./estimates { Computed, Estimate, Report }
 import ./magnitudes { Magnitude }
 import ./nights
@@ -17,6 +17,8 @@ pub fn add_routes(edit router: http.Router<Text>) {
   router.write("POST /estimates", create)
   router.read("GET /estimates/:id", show)
   router.write("POST /estimates/:id/withdraw", withdraw)
+  router.write("POST /estimates/:id/flag", flag)
+  router.write("POST /estimates/:id/unflag", unflag)
   router.read("GET /stars/:star/estimates", list)
 }
 
@@ -139,6 +141,18 @@ data Grounds is Json { reason: Reason }
 fn withdraw(caller: Observer, request: Request, id: Str, grounds: Grounds) -> Response {
   database.write(request, caller, (state, tx) => {
     http.json_of(200, act_and_view(edit state, tx, id, :withdraw, grounds.reason))
+  })
+}
+
+fn flag(caller: Reviewer, request: Request, id: Str, grounds: Grounds) -> Response {
+  database.write(request, caller, (state, tx) => {
+    http.json_of(200, act_and_view(edit state, tx, id, :flag, grounds.reason))
+  })
+}
+
+fn unflag(caller: Reviewer, request: Request, id: Str, grounds: Grounds) -> Response {
+  database.write(request, caller, (state, tx) => {
+    http.json_of(200, act_and_view(edit state, tx, id, :unflag, grounds.reason))
   })
 }
 

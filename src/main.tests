@@ -26,8 +26,12 @@ test "every route but the health check needs a token" {
         expect client("bo").get(path).status() == 200 and caller.get(path).status() == 401
       }
 
-      for path in ["/charts", "/charts/X1/revisions", "/estimates", "/estimates/{id}/withdraw"] {
+      for path in ["/charts", "/charts/X1/revisions", "/estimates"] {
         expect caller.post(path, `{}`).status() == 401
+      }
+
+      for action in ["withdraw", "flag", "unflag"] {
+        expect caller.post("/estimates/{id}/{action}", `{}`).status() == 401
       }
     }
 
@@ -168,11 +172,18 @@ fn set_up_chart(name: Str) -> Customer {
   }
 
   mistake = log_report(observer, between("A", "B", "0.9"), chart: chart)
-  expect post_action(observer, mistake, "withdraw").status() == 200
+  for (by, action) in [(reviewer, "flag"), (reviewer, "unflag"), (observer, "withdraw")] {
+    expect post_action(by, mistake, action).status() == 200
+  }
+
   expect post_revision(reviewer, chart, 1, `{"A":8,"B":10}`).status() == 201
   Customer {
     people: [client(reviewer), client(observer)],
-    refused: [(client(observer), "POST PUT PATCH DELETE /charts/*")],
+    refused: [
+      (client(observer), "POST PUT PATCH DELETE /charts/*"),
+      (client(observer), "POST /estimates/:id/flag"),
+      (client(observer), "POST /estimates/:id/unflag"),
+    ],
   }
 }
 

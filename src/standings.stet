@@ -2,17 +2,24 @@
 import json { Json }
 import unicode
 
-pub type Standing = active | withdrawn
+pub type Standing = active | flagged | withdrawn
 pub Standing is Json
 
 pub table Action | leads_to: Standing {
   withdraw       | :withdrawn
+  flag           | :flagged
+  unflag         | :active
 }
 
 pub table can_follow(action: Action, standing: Standing) -> Bool {
-  :withdraw | :active => true
-  _         | _       => false
+  :withdraw | :active or :flagged => true
+  :flag     | :active             => true
+  :unflag   | :flagged            => true
+  _         | _                   => false
 }
+
+// With the observer's one action, this limits a history to 21 entries.
+pub const flags_per_estimate = 10
 
 pub type Reason = Text where is_reason(it), "must be 1 to 200 bytes, with no control characters"
 

@@ -52,6 +52,11 @@ test "nothing follows an observer's action" {
     before = shown(e4).body
     expect refusal(post_action("cy", e4, "withdraw")) == "409 wrong_standing"
     expect post_action("ann", e4, "withdraw").status() == 403
+    for action in ["flag", "unflag"] {
+      expect refusal(post_action("rita", e4, action)) == "409 wrong_standing"
+      expect post_action("cy", e4, action).status() == 403
+    }
+
     expect shown(e4).body == before
   })
 }
@@ -76,6 +81,11 @@ test "an action needs an estimate, and the right caller" {
     before = shown(e4).body
     for by in ["ann", "rita"] { expect post_action(by, e4, "withdraw").status() == 403 }
 
+    for action in ["flag", "unflag"] {
+      expect post_action("cy", e4, action).status() == 403
+      expect post_action("rita", "other", action).status() == 404
+    }
+
     expect post_action("cy", "other", "withdraw").status() == 404
     expect shown(e4).body == before
   })
@@ -95,10 +105,60 @@ test "a reason is 1 to 200 bytes, with no control characters" {
       "\u{7f}",
       "\u{9f}",
     ] {
-      expect post_action("cy", e4, "withdraw", reason).status() == 400
+      for (by, action) in [("cy", "withdraw"), ("rita", "flag"), ("rita", "unflag")] {
+        expect post_action(by, e4, action, reason).status() == 400
+      }
     }
 
     allowed = each<Text>("é".repeat(100), " ", "A/B\u{a0}\u{200f}")
     expect post_action("cy", e4, "withdraw", allowed).text_at("history.0.reason") == allowed
+  })
+}
+
+test "a flagged estimate follows revisions, and counts again once it's unflagged" {
+  with_server(() => {
+    [_, _, _, e4] = add_night_with_mistake()
+    expect refusal(post_action("rex", e4, "unflag")) == "409 wrong_standing"
+    expect post_action("rita", e4, "flag", "too faint").status() == 200
+    expect refusal(post_action("rex", e4, "flag")) == "409 wrong_standing"
+    expect night() == "8.650 3 0 0 1"
+
+    expect post_revision("rita", "X1", 1, `{"A":8.4,"B":8.9,"C":8.5,"D":9.1}`).status() == 201
+    expect shown(e4).text_at("standing") == "flagged"
+    expect shown(e4).json_at("first.magnitude") == "12.100"
+    expect shown(e4).json_at("current.magnitude") == "8.800"
+    expect night() == "8.650 3 0 0 1"
+
+    expect post_action("rex", e4, "unflag", "bad chart").text_at("standing") == "active"
+    expect night() == "8.688 4 0 0 0"
+    expect history_of(e4) == ["flag by rita: too faint", "unflag by rex: bad chart"]
+  })
+}
+
+test "an estimate can be flagged ten times, and then still be withdrawn" {
+  with_server(() => {
+    [_, _, _, e4] = add_night_with_mistake()
+    for _ in 0..10 {
+      expect post_action("rita", e4, "flag").status() == 200
+      expect refusal(post_action("rita", e4, "flag")) == "409 wrong_standing"
+      expect post_action("rita", e4, "unflag").status() == 200
+    }
+
+    for by in ["rita", "rex"] {
+      expect refusal(post_action(by, e4, "flag")) == "409 too_many_flags"
+    }
+
+    expect post_action("cy", e4, "withdraw").int_at("history.size") == 21
+  })
+}
+
+test "a repeated flag gets its first reply, and doesn't undo an unflag" {
+  with_server(() => {
+    [_, _, _, e4] = add_night_with_mistake()
+    rita = client("rita").with_header("idempotency-key", "key")
+    first = rita.post("/estimates/{e4}/flag", `{"reason":"too faint"}`)
+    expect post_action("rex", e4, "unflag").status() == 200
+    expect rita.post("/estimates/{e4}/flag", `{"reason":"too faint"}`).body == first.body
+    expect shown(e4).text_at("standing") == "active" and history_of(e4).size == 2
   })
 }

@@ -133,7 +133,7 @@ pub State is saved_state.Stored {
       estimate = new_estimate else return true
       match estimate.standing {
         :withdrawn => tx.user_id == was.observer
-        :active => false
+        :flagged | :active => tx.role >= access.reviewer_role
       }
     })
 
@@ -371,9 +371,18 @@ pub fn State.estimates_of(self, star: Str, first: Date, last: Date) -> Estimates
 
 pub fn State.act_on(edit self, tx: Tx, id: Str, action: Action, reason: Reason) -> Estimate {
   var estimate = error.found(@estimates.get(id))
-  if estimate.observer != tx.user_id { fail error.forbidden() }
+  match action {
+    :withdraw => if estimate.observer != tx.user_id { fail error.forbidden() }
+    :flag | :unflag => check_is_reviewer(tx)
+  }
+
   if not standings.can_follow(action, estimate.standing) {
     fail error.conflict("The estimate's standing doesn't allow that.", code: "wrong_standing")
+  }
+
+  flags = estimate.history.count(event => event.action is :flag)
+  if action is :flag and flags >= standings.flags_per_estimate {
+    fail error.conflict("The estimate has had as many flags as it may.", code: "too_many_flags")
   }
 
   estimate.standing = action.leads_to

@@ -51,6 +51,7 @@ test "an observer is refused, even by a route that lets them in" {
   (ann, comparisons) = (saved_state.fake_tx("ann", Moment.epoch()), sample_chart(1).comparisons)
   expect state.add_chart(ann, "X2", "Mira", comparisons) fails error.Error { status: 403, .. }
   expect state.revise_chart(ann, "X1", 2, comparisons) fails error.Error { status: 403, .. }
+  expect state.act_on(ann, "e1", each(:flag, :unflag), "why") fails error.Error { status: 403, .. }
 }
 
 test "a new chart starts at revision 1" {
@@ -144,15 +145,18 @@ test "an observer's action is final" {
 }
 
 test "each action is added to its estimate's history" {
-  was = sample_estimate()
+  was = after_action(sample_estimate(), :flag, "rita")
   var estimate = after_action(was, :withdraw, "ann")
   expect rule_against("ann", 0, was, estimate) is none
 
   last = was.history.size
-  match each(0..4) {
+  match each(0..7) {
     0 => estimate.history.truncate(last)
     1 => estimate.history[last].by = "bo"
     2 => estimate.history[last].at -= 1h
+    3 => estimate.history[last].action = :unflag
+    4 => estimate.history[0].reason = "rewritten"
+    5 => _ = estimate.history.remove(0)
     else => estimate = after_action(estimate, :withdraw, "ann")
   }
 
@@ -162,6 +166,11 @@ test "each action is added to its estimate's history" {
 test "only the right user changes a standing" {
   (rule, active) = ("only the right user changes a standing", sample_estimate())
   expect rule_against("rita", 1, active, after_action(active, :withdraw, "rita")) == rule
+  expect rule_against("ann", 0, active, after_action(active, :flag, "ann")) == rule
+
+  flagged = after_action(active, :flag, "rita")
+  expect rule_against("rita", 1, active, flagged) is none
+  expect rule_against("ann", 0, flagged, after_action(flagged, :unflag, "ann")) == rule
 }
 
 test "an estimate names whoever logged it" {
