@@ -17,6 +17,7 @@ pub fn add_routes(edit router: http.Router<Text>) {
   router.write("POST /estimates", create)
   router.read("GET /estimates/:id", show)
   router.write("POST /estimates/:id/withdraw", withdraw)
+  router.write("POST /estimates/:id/correct", correct)
   router.write("POST /estimates/:id/flag", flag)
   router.write("POST /estimates/:id/unflag", unflag)
   router.read("GET /stars/:star/estimates", list)
@@ -54,7 +55,7 @@ fn computed_view(computed: Computed) -> ComputedView {
   }
 }
 
-data EstimateView is Json {
+data EstimateView {
   id: Text,
   star: Text,
   observer: Text,
@@ -64,8 +65,12 @@ data EstimateView is Json {
   first: ComputedView,
   current: ComputedView,
   standing: Standing,
+  corrects: Text?,
+  corrected_by: Text?,
   history: List<Event>,
 }
+
+EstimateView is Json { writes_null = true }
 
 // All but `current` is as it was saved, and that is from the chart's latest revision.
 spec fn EstimateView.shows(self, state: State, saved: Estimate) -> Bool {
@@ -75,6 +80,8 @@ spec fn EstimateView.shows(self, state: State, saved: Estimate) -> Bool {
     and @observer == saved.observer
     and @logged_at == saved.logged_at
     and @standing == saved.standing
+    and @corrects == saved.corrects
+    and @corrected_by == saved.corrected_by
     and @history == saved.history
     and nights.start_of(@night) <= saved.report.observed_at < nights.end_of(@night)
     and state.charts.row(saved.report.chart) is some(chart)
@@ -88,7 +95,8 @@ spec fn EstimateView.is_of_its_row(self, state: State) -> Bool {
 fn view(state: State, id: Str, estimate: Estimate) -> EstimateView {
   claim result.id == id and result.shows(state, estimate)
 
-  Estimate { star, observer, logged_at, report, first, standing, history } = estimate
+  Estimate { star, observer, logged_at, report, first, standing, history, corrects, corrected_by } =
+    estimate
   EstimateView {
     id,
     star,
@@ -99,13 +107,15 @@ fn view(state: State, id: Str, estimate: Estimate) -> EstimateView {
     first: computed_view(first),
     current: computed_view(state.current(report)),
     standing,
+    corrects,
+    corrected_by,
     history,
   }
 }
 
 fn create(caller: Observer, request: Request, report: Report) -> Response {
-  claim before State.log_estimate(_, _, _, logged, quota) {
-    logged == report and quota == 1_000_000
+  claim before State.log_estimate(_, _, _, logged, quota, corrects) {
+    logged == report and quota == 1_000_000 and corrects is none
   }
 
   database.write(request, caller, (state, tx) => {
@@ -165,6 +175,36 @@ fn act_and_view(
 ) -> EstimateView {
   estimate = state.act_on(tx, id, action, reason)
   view(state, id, estimate)
+}
+
+data Correction is Json { reason: Reason, report: Report }
+data UncheckedCorrection is Json { reason: Reason, report: json.RawJson }
+
+// The body is read twice, since a bad reason is refused before the action's other checks, and a bad
+// report only after them.
+fn correct(
+  caller: Observer,
+  request: Request,
+  id: Str,
+  _: UncheckedCorrection,
+  body: http.Later<Correction>,
+) -> Response {
+  database.write(request, caller, (state, tx) => {
+    _ = state.estimate_to_act_on(tx, id, :correct)
+    new_id = tx.new_id()
+    Created(correct_and_view(edit state, tx, id, new_id, body.read())).respond()
+  })
+}
+
+fn correct_and_view(
+  edit state: State,
+  tx: Tx,
+  id: Str,
+  new_id: Str,
+  correction: Correction,
+) -> EstimateView {
+  replacement = state.correct(tx, id, correction.reason, new_id, correction.report)
+  view(state, new_id, replacement)
 }
 
 // `from` and `to` are nights, and both are included.

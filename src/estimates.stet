@@ -33,6 +33,15 @@ pub data Estimate {
   // An estimate that was saved before these fields existed is read with their defaults.
   standing: Standing = :active,
   history: List<Event> = [],
+
+  // The ids of the estimate that this one replaced, and of the one that replaced it.
+  corrects: Text? = none,
+  corrected_by: Text? = none,
+}
+
+pub fn Estimate.record(edit self, take event: Event) {
+  @standing = event.action.leads_to
+  @history.push(event)
 }
 
 pub data EstimateIndexes {

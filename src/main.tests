@@ -5,7 +5,7 @@ import server/request_search
 import server/scenarios { Reply, anonymous }
 import ./scenes {
   add_usual_chart, between, client, fainter_than, last_evening, log_report, post_action, post_chart,
-  post_revision, report_json, with_server,
+  post_correction, post_revision, report_json, with_server,
 }
 
 with scenarios
@@ -30,7 +30,7 @@ test "every route but the health check needs a token" {
         expect caller.post(path, `{}`).status() == 401
       }
 
-      for action in ["withdraw", "flag", "unflag"] {
+      for action in ["withdraw", "correct", "flag", "unflag"] {
         expect caller.post("/estimates/{id}/{action}", `{}`).status() == 401
       }
     }
@@ -172,8 +172,9 @@ fn set_up_chart(name: Str) -> Customer {
   }
 
   mistake = log_report(observer, between("A", "B", "0.9"), chart: chart)
+  mended = post_correction(observer, mistake, report_json(fainter_than("A"), chart: chart))
   for (by, action) in [(reviewer, "flag"), (reviewer, "unflag"), (observer, "withdraw")] {
-    expect post_action(by, mistake, action).status() == 200
+    expect post_action(by, mended.text_at("id"), action).status() == 200
   }
 
   expect post_revision(reviewer, chart, 1, `{"A":8,"B":10}`).status() == 201

@@ -76,3 +76,9 @@ pub fn add_night_with_mistake() -> [Text; 4] {
 pub fn post_action(by: Str, id: Str, action: Str, reason: Str = "wrong labels") -> Reply {
   client(by).post("/estimates/{id}/{action}", json.object().put("reason", reason).finish())
 }
+
+pub fn correction_json(report: Str) -> Text { "\{\"reason\":\"wrong labels\",\"report\":{report}}" }
+
+pub fn post_correction(by: Str, id: Str, report: Str) -> Reply {
+  client(by).post("/estimates/{id}/correct", correction_json(report))
+}

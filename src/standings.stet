@@ -2,20 +2,21 @@
 import json { Json }
 import unicode
 
-pub type Standing = active | flagged | withdrawn
+pub type Standing = active | flagged | withdrawn | corrected
 pub Standing is Json
 
 pub table Action | leads_to: Standing {
   withdraw       | :withdrawn
+  correct        | :corrected
   flag           | :flagged
   unflag         | :active
 }
 
 pub table can_follow(action: Action, standing: Standing) -> Bool {
-  :withdraw | :active or :flagged => true
-  :flag     | :active             => true
-  :unflag   | :flagged            => true
-  _         | _                   => false
+  :withdraw or :correct | :active or :flagged => true
+  :flag                 | :active             => true
+  :unflag               | :flagged            => true
+  _                     | _                   => false
 }
 
 // With the observer's one action, this limits a history to 21 entries.

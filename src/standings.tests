@@ -1,6 +1,10 @@
 // Tests of the actions on an estimate, through the server.
-import server/scenarios { Reply }
-import ./scenes { add_night_with_mistake, client, post_action, post_revision, with_server }
+import tasks
+import server/scenarios { Reply, kill, start }
+import ./scenes {
+  add_night_with_mistake, between, client, correction_json, fainter_than, post_action,
+  post_correction, post_revision, report_json, with_server,
+}
 
 with scenarios
 
@@ -19,6 +23,10 @@ fn history_of(id: Str) -> List<Text> {
 }
 
 fn refusal(reply: Reply) -> Text { "{reply.status()} {reply.text_at("error")}" }
+
+fn mended_report() -> Text {
+  report_json(between("A", "B", "0.8"), at: "2026-12-01T21:03:00Z")
+}
 
 test "a withdrawn estimate keeps its results, and leaves its night's average" {
   with_server(() => {
@@ -47,9 +55,14 @@ test "a withdrawn estimate keeps its results, and leaves its night's average" {
 test "nothing follows an observer's action" {
   with_server(() => {
     [_, _, _, e4] = add_night_with_mistake()
-    expect post_action("cy", e4, "withdraw").status() == 200
+    if each(true, false) {
+      expect post_action("cy", e4, "withdraw").status() == 200
+    } else {
+      expect post_correction("cy", e4, mended_report()).status() == 201
+    }
 
     before = shown(e4).body
+    expect refusal(post_correction("cy", e4, mended_report())) == "409 wrong_standing"
     expect refusal(post_action("cy", e4, "withdraw")) == "409 wrong_standing"
     expect post_action("ann", e4, "withdraw").status() == 403
     for action in ["flag", "unflag"] {
@@ -79,7 +92,10 @@ test "an action needs an estimate, and the right caller" {
   with_server(() => {
     [_, _, _, e4] = add_night_with_mistake()
     before = shown(e4).body
-    for by in ["ann", "rita"] { expect post_action(by, e4, "withdraw").status() == 403 }
+    for by in ["ann", "rita"] {
+      expect post_action(by, e4, "withdraw").status() == 403
+      expect post_correction(by, e4, mended_report()).status() == 403
+    }
 
     for action in ["flag", "unflag"] {
       expect post_action("cy", e4, action).status() == 403
@@ -160,5 +176,106 @@ test "a repeated flag gets its first reply, and doesn't undo an unflag" {
     expect post_action("rex", e4, "unflag").status() == 200
     expect rita.post("/estimates/{e4}/flag", `{"reason":"too faint"}`).body == first.body
     expect shown(e4).text_at("standing") == "active" and history_of(e4).size == 2
+  })
+}
+
+test "a correction replaces its estimate, and can itself be corrected" {
+  with_server(() => {
+    [_, _, _, e4] = add_night_with_mistake()
+    original = shown(e4)
+    reply = post_correction("cy", e4, mended_report())
+    e5 = reply.text_at("id")
+    expect reply.status() == 201 and reply.json_at("first.magnitude") == "8.800"
+    expect reply.text_at("standing") == "active" and reply.json_at("history") == "[]"
+    expect reply.text_at("corrects") == e4 and reply.json_at("corrected_by") == "null"
+
+    mistaken = shown(e4)
+    expect mistaken.text_at("standing") == "corrected"
+    expect mistaken.text_at("corrected_by") == e5 and mistaken.json_at("corrects") == "null"
+    expect mistaken.json_at("report") == original.json_at("report")
+    expect history_of(e4) == ["correct by cy: wrong labels"]
+    expect night() == "8.688 4 0 0 1"
+
+    kill()
+    start([])
+    expect shown(e4).body == mistaken.body and shown(e5).body == reply.body
+    expect night() == "8.688 4 0 0 1"
+
+    e6 = post_correction("cy", e5, mended_report()).text_at("id")
+    expect shown(e5).text_at("corrects") == e4 and shown(e5).text_at("corrected_by") == e6
+    expect night() == "8.688 4 0 0 2"
+  })
+}
+
+test "a correction's report is judged last, as a new one is, and may be of another night" {
+  with_server(() => {
+    [e1, _, _, e4] = add_night_with_mistake()
+    before = shown(e4).body
+    bad_reports = [
+      (report_json(fainter_than("Z")), "422 unknown_comparison"),
+      (report_json(fainter_than("A"), chart: "X2"), "422 unknown_chart"),
+      (report_json(fainter_than("A"), at: "2027-03-01T09:06:00Z"), "422 in_the_future"),
+      (report_json(between("A", "A", "0.5")), "400 bad_request"),
+      (report_json(between("A", "B", "1.5")), "400 bad_request"),
+      (mended_report().replace(`{"chart"`, `{"observer":"bo","chart"`), "400 unknown_name"),
+    ]
+
+    for (report, expected) in bad_reports {
+      expect refusal(post_correction("cy", e4, report)) == expected
+    }
+
+    expect shown(e4).body == before and night() == "9.513 4 0 0 0"
+
+    next_night = report_json(fainter_than("C"), at: "2026-12-02T21:00:00Z")
+    expect post_correction("cy", e4, next_night).status() == 201
+    expect night() == "8.650 3 0 0 1" and night("2026-12-02") == "null 0 1 0 0"
+
+    for (id, status) in [("other", 404), (e1[..], 403), (e4[..], 409)] {
+      for (report, _) in bad_reports { expect post_correction("cy", id, report).status() == status }
+
+      no_reason = correction_json(next_night).replace("wrong labels", "")
+      expect client("cy").post("/estimates/{id}/correct", no_reason).status() == 400
+    }
+  })
+}
+
+fn send_keyed_correction(id: Str, number: Int) -> Reply {
+  client("cy")
+    .with_header("idempotency-key", "key-{number}")
+    .post("/estimates/{id}/correct", correction_json(mended_report()))
+}
+
+test "of two corrections at once, one is refused, and the other can be sent again" {
+  with_server(() => {
+    [_, _, _, e4] = add_night_with_mistake()
+    replies = simulate(only: [], () => tasks.map_index(2, i => send_keyed_correction(e4, i)))
+    winner = if replies[0].status() == 201 { 0 } else { 1 }
+    expect refusal(replies[1 - winner]) == "409 wrong_standing"
+
+    again = send_keyed_correction(e4, winner)
+    expect again.status() == 201 and again.text_at("id") == replies[winner].text_at("id")
+    expect client("bo").get("/stars/SS%20Cyg/estimates").int_at("estimates.size") == 5
+  })
+}
+
+test "whatever fails, a correction that races with a flag happens wholly or not at all" {
+  with_server(() => {
+    [_, _, _, e4] = add_night_with_mistake()
+    (reply, _) = simulate(() => {
+      tasks.all(() => send_keyed_correction(e4, 0), () => post_action("rita", e4, "flag"))
+    })
+
+    if reply.end is :status(201) {
+      expect shown(e4).text_at("corrected_by") == reply.text_at("id")
+    }
+
+    expect night() == match shown(e4).text_at("standing") {
+      "corrected" => "8.688 4 0 0 1"
+      "flagged" => "8.650 3 0 0 1"
+      else => "9.513 4 0 0 0"
+    }
+
+    e5 = send_keyed_correction(e4, 0).text_at("id")
+    expect shown(e4).text_at("corrected_by") == e5 and night() == "8.688 4 0 0 1"
   })
 }

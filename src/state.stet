@@ -80,7 +80,12 @@ pub State is saved_state.Stored {
     reports_are_fixed = estimates.all_changes(before.estimates, (_, old_estimate, new_estimate) => {
       was = old_estimate else return true
       estimate = new_estimate else return false
-      was == Estimate { ..estimate, standing: was.standing, history: was.history }
+      was == Estimate {
+        ..estimate,
+        standing: was.standing,
+        history: was.history,
+        corrected_by: was.corrected_by,
+      }
     })
 
     kept_reports = tx.keeps_rule("what was logged never changes", reports_are_fixed)
@@ -111,7 +116,8 @@ pub State is saved_state.Stored {
     kept_starts_active = tx.keeps_rule("a new estimate is active, with no history", starts_active)
     proved require kept_starts_active
 
-    is_final = estimates.all_old_rows(before.estimates, was => was.standing is not :withdrawn)
+    is_final =
+      estimates.all_old_rows(before.estimates, was => was.standing is not :withdrawn | :corrected)
     kept_final = tx.keeps_rule("an observer's action is final", is_final)
     proved require kept_final
 
@@ -132,13 +138,34 @@ pub State is saved_state.Stored {
       was = old_estimate else return true
       estimate = new_estimate else return true
       match estimate.standing {
-        :withdrawn => tx.user_id == was.observer
+        :withdrawn | :corrected => tx.user_id == was.observer
         :flagged | :active => tx.role >= access.reviewer_role
       }
     })
 
     kept_by_right_user = tx.keeps_rule("only the right user changes a standing", by_right_user)
     proved require kept_by_right_user
+
+    is_replaced = estimates.all_changes(before.estimates, (id, _, new_estimate) => {
+      estimate = new_estimate else return true
+      new_id = estimate.corrected_by else return estimate.standing is not :corrected
+      estimate.standing is :corrected
+        and not before.estimates.has(new_id)
+        and estimates.get(new_id) is some(replacement)
+        and replacement.corrects == id
+    })
+
+    kept_replaced = tx.keeps_rule("a corrected estimate has a new replacement", is_replaced)
+    proved require kept_replaced
+
+    replaces = estimates.all_changes(before.estimates, (id, _, new_estimate) => {
+      estimate = new_estimate else return true
+      old_id = estimate.corrects else return true
+      estimates.get(old_id) is some(mistaken) and mistaken.corrected_by == id
+    })
+
+    kept_replaces = tx.keeps_rule("a correction is its estimate's one replacement", replaces)
+    proved require kept_replaces
 
     // Only the tests that break a rule on purpose skip the proof.
     if not tx.skips_proof {
@@ -311,6 +338,7 @@ pub fn State.log_estimate(
   id: Str,
   report: Report,
   quota: Int = estimates_per_observer,
+  corrects: Str? = none,
 ) -> Estimate {
   claim if succeeds { @estimates.row(id) == result and result.report == report }
   claim if succeeds { result.logged_at == tx.now }
@@ -342,7 +370,15 @@ pub fn State.log_estimate(
     fail error.conflict("You have logged as many estimates as you may.", code: "over_quota")
   }
 
-  estimate = Estimate { star: chart.star, observer: tx.user_id, logged_at: tx.now, report, first }
+  estimate = Estimate {
+    star: chart.star,
+    observer: tx.user_id,
+    logged_at: tx.now,
+    report,
+    first,
+    corrects,
+  }
+
   @estimates.insert(id, estimate)
   estimate
 }
@@ -369,10 +405,11 @@ pub fn State.estimates_of(self, star: Str, first: Date, last: Date) -> Estimates
 
 // ## Standings
 
-pub fn State.act_on(edit self, tx: Tx, id: Str, action: Action, reason: Reason) -> Estimate {
-  var estimate = error.found(@estimates.get(id))
+// Fails unless the caller may take that action on the estimate as it stands.
+pub fn State.estimate_to_act_on(self, tx: Tx, id: Str, action: Action) -> Estimate {
+  estimate = error.found(@estimates.get(id))
   match action {
-    :withdraw => if estimate.observer != tx.user_id { fail error.forbidden() }
+    :withdraw | :correct => if estimate.observer != tx.user_id { fail error.forbidden() }
     :flag | :unflag => check_is_reviewer(tx)
   }
 
@@ -385,10 +422,34 @@ pub fn State.act_on(edit self, tx: Tx, id: Str, action: Action, reason: Reason) 
     fail error.conflict("The estimate has had as many flags as it may.", code: "too_many_flags")
   }
 
-  estimate.standing = action.leads_to
-  estimate.history.push(Event { action, by: tx.user_id, at: tx.now, reason })
+  estimate
+}
+
+pub fn State.act_on(edit self, tx: Tx, id: Str, action: Action, reason: Reason) -> Estimate {
+  require action is not :correct
+
+  var estimate = @estimate_to_act_on(tx, id, action)
+  estimate.record(Event { action, by: tx.user_id, at: tx.now, reason })
   @estimates.put(id, estimate)
   estimate
+}
+
+// Returns the new estimate.
+pub fn State.correct(
+  edit self,
+  tx: Tx,
+  id: Str,
+  reason: Reason,
+  new_id: Str,
+  report: Report,
+  quota: Int = estimates_per_observer,
+) -> Estimate {
+  var mistaken = @estimate_to_act_on(tx, id, :correct)
+  replacement = @log_estimate(tx, new_id, report, quota, corrects: id)
+  mistaken.record(Event { action: :correct, by: tx.user_id, at: tx.now, reason })
+  mistaken.corrected_by = new_id
+  @estimates.put(id, mistaken)
+  replacement
 }
 
 // ## Nights

@@ -139,7 +139,7 @@ test "a new estimate is active, with no history" {
 }
 
 test "an observer's action is final" {
-  was = after_action(sample_estimate(), :withdraw, "ann")
+  was = after_action(sample_estimate(), each(:withdraw, :correct), "ann")
   expect rule_against("ann", 0, was, after_action(was, each(Action.all), "ann"))
     == "an observer's action is final"
 }
@@ -173,6 +173,41 @@ test "only the right user changes a standing" {
   expect rule_against("ann", 0, flagged, after_action(flagged, :unflag, "ann")) == rule
 }
 
+fn mark_corrected(edit state: State, action: Action, corrected_by: Str?) {
+  state.estimates.put("e1", Estimate {
+    ..after_action(sample_estimate(), action, "ann"),
+    corrected_by,
+  })
+}
+
+fn add_replacement(edit state: State, id: Str) {
+  state.estimates.insert(id, Estimate { ..sample_estimate(), corrects: "e1" })
+}
+
+test "a corrected estimate has a new replacement" {
+  rule = "a corrected estimate has a new replacement"
+  expect broken_rule("ann", 0, state => mark_corrected(edit state, :correct, none)) == rule
+  expect broken_rule("ann", 0, state => mark_corrected(edit state, :correct, "e2")) == rule
+  expect broken_rule("ann", 0, state => {
+    mark_corrected(edit state, :correct, "e2")
+    state.estimates.insert("e2", sample_estimate())
+  }) == rule
+
+  expect broken_rule("ann", 0, state => {
+    mark_corrected(edit state, :withdraw, "e2")
+    add_replacement(edit state, "e2")
+  }) == rule
+}
+
+test "a correction is its estimate's one replacement" {
+  rule = "a correction is its estimate's one replacement"
+  expect broken_rule("ann", 0, state => add_replacement(edit state, "e2")) == rule
+  expect broken_rule("ann", 0, state => {
+    mark_corrected(edit state, :correct, "e2")
+    for id in ["e2", "e3"] { add_replacement(edit state, id) }
+  }) == rule
+}
+
 test "an estimate names whoever logged it" {
   expect broken_rule("ann", 0, state => state.estimates.insert("e2", sample_estimate())) is none
   expect broken_rule("bo", 0, state => state.estimates.insert("e2", sample_estimate()))
@@ -204,6 +239,21 @@ test "each observer has a quota of their own" {
   _ = state.log_estimate(ann, "e2", report, quota: 2)
   expect state.log_estimate(ann, "e3", report, quota: 2) fails error.Error { status: 409, .. }
   expect state.log_estimate(bo, "e3", report, quota: 2).observer == "bo"
+}
+
+test "no action frees quota, and only a correction needs any" {
+  var state = sample_state()
+  (ann, report) = (saved_state.fake_tx("ann", Moment.epoch(), 1), sample_estimate().report)
+  replacement = state.correct(ann, "e1", "why", "e2", report, quota: 2)
+  expect state.correct(ann, "e2", "why", "e3", report, quota: 2) fails error.Error {
+    status: 409,
+    ..,
+  }
+
+  expect state.estimates.get("e2") == replacement and not state.estimates.has("e3")
+
+  for action in [Action.flag, :unflag, :withdraw] { _ = state.act_on(ann, "e2", action, "why") }
+  expect state.log_estimate(ann, "e3", report, quota: 2) fails error.Error { status: 409, .. }
 }
 
 // A request has 256 MiB, which a few observers' quotas could outgrow. This is that case in small.
