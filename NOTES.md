@@ -47,6 +47,7 @@
   revision with none withdraws it until the next. A star with no chart gets 404.
 - A page of charts or estimates ends early if its items are large, so only a null `next` ends a list.
   Those lists take a malformed cursor as the first page, and the list of nights gives it 400.
+- An empty `standing` is the same as none, and lists every standing.
 - Each user may log 1,000,000 estimates, counting corrections and whatever their standing. The other
   actions need no quota. A request's body may be 64 KiB.
 - A reason is kept as it was sent, even if it's only spaces. The control characters that it can't have

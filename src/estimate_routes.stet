@@ -11,7 +11,7 @@ import ./magnitudes { Magnitude }
 import ./nights
 import ./paging { PageSize }
 import ./standings { Action, Event, Reason, Standing }
-import ./state { database, State }
+import ./state { database, Scope, State }
 
 pub fn add_routes(edit router: http.Router<Text>) {
   router.write("POST /estimates", create)
@@ -21,6 +21,7 @@ pub fn add_routes(edit router: http.Router<Text>) {
   router.write("POST /estimates/:id/flag", flag)
   router.write("POST /estimates/:id/unflag", unflag)
   router.read("GET /stars/:star/estimates", list)
+  router.read("GET /my/estimates", list_mine)
 }
 
 type Status = measured | limit | orphaned
@@ -211,8 +212,13 @@ fn correct_and_view(
 data WantedEstimates is http.Query {
   from: Date = nights.earliest,
   to: Date = nights.latest,
+  standing: Standing? = none,
   cursor: Text = "",
   limit: PageSize = paging.usual_size,
+}
+
+fn WantedEstimates.includes(self, standing: Standing) -> Bool {
+  @standing is none or @standing == standing
 }
 
 data EstimatesPage { estimates: List<EstimateView>, next: Text? }
@@ -220,23 +226,33 @@ EstimatesPage is Json { writes_null = true }
 
 fn list(_: Observer, request: Request, star: Str, wanted: WantedEstimates) -> EstimatesPage {
   claim if succeeds {
-    any page_of(_, its_star, its_wanted) returned page {
-      its_star == star and its_wanted == wanted and page == result
+    any page_of(_, scope, its_wanted) returned page {
+      scope == :star(star) and its_wanted == wanted and page == result
     }
   }
 
-  database.read(request, state => page_of(state, star, wanted))
+  database.read(request, state => page_of(state, :star(star), wanted))
 }
 
-fn page_of(state: State, star: Str, wanted: WantedEstimates) -> EstimatesPage {
+fn list_mine(caller: Observer, request: Request, wanted: WantedEstimates) -> EstimatesPage {
+  database.read(request, state => page_of(state, :observer(caller.id), wanted))
+}
+
+fn page_of(state: State, scope: Scope, wanted: WantedEstimates) -> EstimatesPage {
   // A proof doesn't know which rows are on which page, so that's only tested.
   claim if succeeds {
     every shown in result.estimates { shown.is_of_its_row(state) }
   }
 
-  state.check_star_exists(star)
-  page = state.estimates_of(star, wanted.from, wanted.to)
-    .page(wanted.cursor, wanted.limit, (id, estimate) => (id, estimate))
+  if scope is :star(star) { state.check_star_exists(star) }
+  page = state.estimates_of(
+    scope,
+    wanted.from,
+    wanted.to,
+    with_active: wanted.includes(:active),
+  ).page<(Text, Estimate)>(wanted.cursor, wanted.limit, (id, estimate) => {
+    if wanted.includes(estimate.standing) { (id, estimate) } else { none }
+  })
 
   estimates = page.items.map(((id, estimate)) => view(state, id, estimate))
   EstimatesPage { estimates, next: page.next }

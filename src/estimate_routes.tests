@@ -1,7 +1,7 @@
 import server/scenarios
 import ./scenes {
-  add_usual_chart, between, client, fainter_than, log_report, post_chart, post_report,
-  post_revision, report_json, with_server,
+  add_night_with_mistake, add_usual_chart, between, client, fainter_than, log_report, post_action,
+  post_chart, post_correction, post_report, post_revision, report_json, with_server,
 }
 
 with scenarios
@@ -127,5 +127,41 @@ test "a page may end between two estimates that have the same time" {
     first = client("ann").get("/stars/SS%20Cyg/estimates?limit=1")
     second = client("ann").get("/stars/SS%20Cyg/estimates?cursor={first.text_at("next")}")
     expect (listed_ids(first) + listed_ids(second)).sorted() == ids.sorted()
+  })
+}
+
+test "I can list my estimates of all stars, and either list takes a standing" {
+  with_server(() => {
+    [e1, e2, e3, e4] = add_night_with_mistake()
+    expect post_action("rita", e4, "flag").status() == 200
+
+    (cy, of_star) = (client("cy"), "/stars/SS%20Cyg/estimates")
+    expect listed_ids(cy.get("/my/estimates")) == [e3, e4]
+    expect client("rita").get("/my/estimates").body == `{"estimates":[],"next":null}`
+    expect listed_ids(cy.get("{of_star}?standing=active")) == [e1, e2, e3]
+    for path in ["/my/estimates", of_star] {
+      expect listed_ids(cy.get("{path}?standing=flagged&limit=1")) == [e4]
+      expect listed_ids(cy.get("{path}?standing=withdrawn")).is_empty()
+      expect cy.get("{path}?standing=gone").status() == 400
+      expect cy.get("{path}?standing=").body == cy.get(path).body
+    }
+
+    expect post_chart("rita", "U1", "U Gem", `{"A":14}`).status() == 201
+    report = report_json(fainter_than("A"), at: "2026-11-30T21:00:00Z", chart: "U1")
+    e5 = post_correction("cy", e4, report).text_at("id")
+    expect listed_ids(cy.get("/stars/U%20Gem/estimates?standing=active")) == [e5]
+    expect listed_ids(cy.get(of_star)) == [e1, e2, e3, e4]
+    expect listed_ids(cy.get("/my/estimates")) == [e5, e3, e4]
+    expect listed_ids(cy.get("/my/estimates?from=2026-12-01")) == [e3, e4]
+    expect listed_ids(cy.get("/my/estimates?to=2026-11-30")) == [e5]
+  })
+}
+
+test "another observer's cursor doesn't put their estimates in my list" {
+  with_server(() => {
+    [_, _, e3, e4] = add_night_with_mistake()
+    _ = log_report("ann", fainter_than("A"))
+    cursor = client("ann").get("/my/estimates?limit=1").text_at("next")
+    expect listed_ids(client("cy").get("/my/estimates?cursor={cursor}")) == [e3, e4]
   })
 }

@@ -51,6 +51,12 @@ pub data EstimateIndexes {
   // An average uses this index, and not a range of times. A walk by one key reads the rows in the
   // order that they're kept, which is faster, and a proof knows that it gives none of them twice.
   star_and_night: store.Index<(Text, Date)>,
+  observer_and_time: store.Index<(Text, Moment)>,
+
+  // These have only the estimates that aren't active, so that a list of those needn't read the
+  // rest.
+  excluded_by_star: store.Index<(Text, Moment)>,
+  excluded_by_observer: store.Index<(Text, Moment)>,
 }
 
 pub EstimateIndexes is store.Indexes<Text, Estimate> {
@@ -58,5 +64,10 @@ pub EstimateIndexes is store.Indexes<Text, Estimate> {
     @observer.add(estimate.observer)
     @star_and_time.add((estimate.star, estimate.report.observed_at))
     @star_and_night.add((estimate.star, nights.night_of(estimate.report.observed_at)))
+    @observer_and_time.add((estimate.observer, estimate.report.observed_at))
+    if estimate.standing is not :active {
+      @excluded_by_star.add((estimate.star, estimate.report.observed_at))
+      @excluded_by_observer.add((estimate.observer, estimate.report.observed_at))
+    }
   }
 }

@@ -20,6 +20,7 @@ test "every route but the health check needs a token" {
         "/charts/X1",
         "/charts/X1/revisions/1",
         "/estimates/{id}",
+        "/my/estimates",
         "/stars/SS%20Cyg/estimates",
         "/stars/SS%20Cyg/nights",
       ] {
@@ -42,7 +43,9 @@ test "every route but the health check needs a token" {
 test "a page has from 1 to 1,000 items" {
   with_server(() => {
     add_usual_chart()
-    for path in ["/charts", "/stars/SS%20Cyg/estimates", "/stars/SS%20Cyg/nights"] {
+    for path in [
+      "/charts", "/my/estimates", "/stars/SS%20Cyg/estimates", "/stars/SS%20Cyg/nights",
+    ] {
       for (limit, status) in [(0, 400), (1, 200), (1_000, 200), (1_001, 400)] {
         expect client("bo").get("{path}?limit={limit}").status() == status
       }

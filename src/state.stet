@@ -395,12 +395,26 @@ pub fn State.current(self, report: Report) -> Computed {
 
 type EstimatesByTime = store.Iter<Text, Estimate, store.InMemory, store.ByIndex<(Text, Moment)>>
 
-// A star's estimates from the first night through the last, in the order they were observed.
-pub fn State.estimates_of(self, star: Str, first: Date, last: Date) -> EstimatesByTime {
-  @estimates
-    .all_by(it => it.star_and_time)
-    .from((star, nights.start_of(first)))
-    .before((star, nights.end_of(last)))
+// Whose estimates a list has.
+pub type Scope = star(Text) | observer(Text)
+
+// The estimates from the first night through the last, in the order they were observed.
+pub fn State.estimates_of(
+  self,
+  scope: Scope,
+  first: Date,
+  last: Date,
+  with_active: Bool,
+) -> EstimatesByTime {
+  :star(name) | :observer(name) = scope
+  walk = match (scope, with_active) {
+    (:star(_), true) => @estimates.all_by(it => it.star_and_time)
+    (:star(_), false) => @estimates.all_by(it => it.excluded_by_star)
+    (:observer(_), true) => @estimates.all_by(it => it.observer_and_time)
+    (:observer(_), false) => @estimates.all_by(it => it.excluded_by_observer)
+  }
+
+  walk.from((name, nights.start_of(first))).before((name, nights.end_of(last)))
 }
 
 // ## Standings
