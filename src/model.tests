@@ -1,8 +1,10 @@
 // Compares the server with a plain model, which is written from the spec and calls none of the
 // server's code. Unlike the server, it rewrites each estimate when its chart is revised.
-import server/scenarios { kill, start }
+import json
+import server/scenarios { Reply, kill, start }
 import ./scenes {
-  between, client, fainter_than, post_chart, post_report, post_revision, with_server,
+  between, client, fainter_than, post_action, post_chart, post_correction, post_revision,
+  report_json, with_server,
 }
 
 // There are three charts, each with up to three comparison stars. Magnitudes and fractions are in
@@ -17,10 +19,36 @@ type PageSize = Int where 1 <= it <= 3
 const star_of_chart: [Str] = ["Mira", "Mira", "Algol"]
 
 data Sighting { chart: OneOfThree, hour: Hour, from: OneOfThree, share: Share, was_seen: Bool }
-type Step = log(Sighting) | revise(OneOfThree, Stars) | crash
+
+type Person = bo | rita            // Both observe, and rita is also a reviewer.
+type Pick = Int where 0 <= it < 6  // Actions go to the first few estimates, so that they pile up.
+
+table Verb | standing: Str {
+  withdraw | "withdrawn"
+  flag     | "flagged"
+  unflag   | "active"
+}
+
+type Step =
+  | log(Person, Sighting)
+  | act(Person, Pick, Verb)
+  | correct(Person, Pick, Sighting)
+  | revise(OneOfThree, Stars)
+  | crash
 
 // `first` and `current` are a magnitude if the star was seen, and otherwise a limit.
-data Entry { id: Text, sighting: Sighting, first: Int, current: Int? }
+data Entry {
+  id: Text,
+  observer: Text,
+  sighting: Sighting,
+  first: Int,
+  current: Int?,
+  standing: Text = "active",
+  actions: List<Text> = [],
+  corrects: Text?,
+  corrected_by: Text? = none,
+}
+
 data Published { chart: Int, revision: Int, stars: Stars }
 
 data Model {
@@ -62,24 +90,71 @@ fn stars_json(stars: Stars) -> Text {
   "\{{members.join(",")}}"
 }
 
-fn Model.log(edit self, sighting: Sighting) {
-  Sighting { chart, hour, from, share, was_seen } = sighting
+fn Sighting.json(self) -> Text {
+  Sighting { chart, hour, from, share, was_seen } = self
   reading = if was_seen {
-    between("{from}", "{sighting.to()}", decimal(share))
+    between("{from}", "{@to()}", decimal(share))
   } else {
     fainter_than("{from}")
   }
 
-  reply = post_report(
-    "ann",
-    reading,
-    "2027-02-0{1 + hour / 24}T{(hour % 24).zero_pad(2)}:00:00Z",
-    "{chart}",
-  )
-  if sighting.value_on(@charts[chart]) is some(first) {
-    @entries.push(Entry { id: reply.text_at("id"), sighting, first, current: first })
-  } else {
+  report_json(reading, "2027-02-0{1 + hour / 24}T{(hour % 24).zero_pad(2)}:00:00Z", "{chart}")
+}
+
+// Checks the reply to a report. If it has to be accepted, this adds its entry and returns its id.
+fn Model.receive(
+  edit self,
+  reply: Reply,
+  observer: Str,
+  sighting: Sighting,
+  corrects: Text?,
+) -> Text? {
+  first = sighting.value_on(@charts[sighting.chart]) else {
     expect reply.status() == 422
+    return none
+  }
+
+  expect reply.status() == 201
+  id = reply.text_at("id")
+  @entries.push(Entry { id, observer, sighting, first, current: first, corrects })
+  id
+}
+
+fn Model.log(edit self, by: Str, sighting: Sighting) {
+  _ = @receive(client(by).post("/estimates", sighting.json()), by, sighting, none)
+}
+
+// The status that refuses an action, if it's refused.
+fn Entry.refusal(self, by: Str, action: Str) -> Int? {
+  (may, from) = match action {
+    "flag" => (by == "rita", @standing == "active")
+    "unflag" => (by == "rita", @standing == "flagged")
+    else => (by == @observer, @standing is "active" | "flagged")
+  }
+
+  is_eleventh = action == "flag" and @actions.count(done => done.starts_with("flag ")) == 10
+  if not may { 403 } else if not from or is_eleventh { 409 } else { none }
+}
+
+fn Model.act(edit self, by: Str, pick: Int, verb: Verb) {
+  edit entry = @entries[pick % @entries.size]
+  refusal = entry.refusal(by, verb.name)
+  expect post_action(by, entry.id, verb.name).status() == (refusal else 200)
+  if refusal is not none { return }
+
+  entry.standing = verb.standing
+  entry.actions.push("{verb.name} by {by}")
+}
+
+fn Model.correct(edit self, by: Str, pick: Int, sighting: Sighting) {
+  at = pick % @entries.size
+  reply = post_correction(by, @entries[at].id, sighting.json())
+  if @entries[at].refusal(by, "correct") is some(status) {
+    expect reply.status() == status
+  } else if @receive(reply, by, sighting, @entries[at].id) is some(id) {
+    @entries[at].standing = "corrected"
+    @entries[at].corrected_by = id
+    @entries[at].actions.push("correct by {by}")
   }
 }
 
@@ -99,6 +174,12 @@ fn Model.check_estimates(self) {
     field = if entry.sighting.was_seen { "magnitude" } else { "fainter_than" }
     expect shown.json_at("first.{field}") == decimal(entry.first)
     expect shown.json_at("current.{field}") == decimal(entry.current)
+    expect shown.text_at("standing") == entry.standing
+    expect shown.json_at("corrects") == json.encode(entry.corrects)
+    expect shown.json_at("corrected_by") == json.encode(entry.corrected_by)
+    expect entry.actions == List.filled_by(shown.int_at("history.size"), i => {
+      "{shown.text_at("history.{i}.action")} by {shown.text_at("history.{i}.by")}"
+    })
   }
 }
 
@@ -111,14 +192,16 @@ fn Model.check_nights(self, star: Str) {
     })
 
     if entries.is_empty() { continue }
-    seen = entries.filter(entry => entry.sighting.was_seen).filter_map(entry => entry.current)
+    active = entries.filter(entry => entry.standing == "active")
+    seen = active.filter(entry => entry.sighting.was_seen).filter_map(entry => entry.current)
     average = if seen.is_empty() { "null" } else { decimal(nearest(seen.sum(), seen.size)) }
-    orphaned = entries.count(entry => entry.current is none)
+    orphaned = active.count(entry => entry.current is none)
     expect page.text_at("nights.{listed}.night") == night
     expect page.json_at("nights.{listed}.average") == average
     expect page.int_at("nights.{listed}.measured") == seen.size
     expect page.int_at("nights.{listed}.orphaned") == orphaned
-    expect page.int_at("nights.{listed}.limits") == entries.size - seen.size - orphaned
+    expect page.int_at("nights.{listed}.limits") == active.size - seen.size - orphaned
+    expect page.int_at("nights.{listed}.excluded") == entries.size - active.size
     listed += 1
   }
 
@@ -145,7 +228,7 @@ fn across_pages(path: Str, list: Str, field: Str, limit: Int) -> List<Text> {
       return found
     }
 
-    expect size == limit and found.size <= 24  // There are no more steps than that.
+    expect size == limit and found.size <= 40  // There are no more steps than that.
     cursor = page.text_at("next")
   }
 }
@@ -154,24 +237,39 @@ const nights: [Str] = ["2027-01-31", "2027-02-01", "2027-02-02"]
 
 fn Sighting.night(self) -> Int { (@hour + 12) / 24 }
 
-fn Model.check_pages(self, star: Str, from: Int, to: Int, limit: Int) {
+fn Model.observed_in(self, from: Int, to: Int) -> List<Entry> {
   // The sort is stable, so estimates with the same time are in the order they were logged.
-  entries = @entries
-    .filter(entry => star_of_chart[entry.sighting.chart] == star)
+  @entries
     .filter(entry => from <= entry.sighting.night() <= to)
     .sorted_by(entry => entry.sighting.hour)
-
-  var observed = entries.map(entry => "{nights[entry.sighting.night()]}")
-  observed.dedup()
-
-  range = "from={nights[from]}&to={nights[to]}"
-  expect across_pages("/stars/{star}/nights?{range}", "nights", "night", limit) == observed
-  expect across_pages("/stars/{star}/estimates?{range}", "estimates", "id", limit)
-    == entries.map(entry => entry.id)
 }
 
-test "the server agrees with the model after any reports, revisions and crashes" (
-  steps: [Step; 24],
+fn check_list(path: Str, entries: [Entry], limit: Int) {
+  expect across_pages(path, "estimates", "id", limit) == entries.map(entry => entry.id)
+  for standing in ["active", "flagged", "withdrawn", "corrected"] {
+    expect across_pages("{path}&standing={standing}", "estimates", "id", limit)
+      == entries.filter(entry => entry.standing == standing).map(entry => entry.id)
+  }
+}
+
+fn Model.check_pages(self, from: Int, to: Int, limit: Int) {
+  range = "from={nights[from]}&to={nights[to]}"
+  for star in ["Mira", "Algol"] {
+    entries = @observed_in(from, to).filter(entry => star_of_chart[entry.sighting.chart] == star)
+    var observed = entries.map(entry => "{nights[entry.sighting.night()]}")
+    observed.dedup()
+
+    expect across_pages("/stars/{star}/nights?{range}", "nights", "night", limit) == observed
+    check_list("/stars/{star}/estimates?{range}", entries, limit)
+  }
+
+  mine = @observed_in(from, to).filter(entry => entry.observer == "bo")
+  check_list("/my/estimates?{range}", mine, limit)
+}
+
+test "the server agrees with the model after any reports, actions, revisions and crashes" (
+  opening: Sighting,
+  steps: [Step; 40],
   from: OneOfThree,
   to: OneOfThree,
   limit: PageSize,
@@ -186,9 +284,12 @@ test "the server agrees with the model after any reports, revisions and crashes"
       model.history.push(Published { chart, revision: 1, stars })
     }
 
+    model.log("bo", opening)  // so that there's always an estimate to act on
     for step in steps {
       match step {
-        :log(sighting) => model.log(sighting)
+        :log(by, sighting) => model.log(by.name, sighting)
+        :act(by, pick, verb) => model.act(by.name, pick, verb)
+        :correct(by, pick, sighting) => model.correct(by.name, pick, sighting)
         :revise(chart, stars) => model.revise(chart, stars)
         :crash => {
           kill()
@@ -199,10 +300,8 @@ test "the server agrees with the model after any reports, revisions and crashes"
 
     model.check_estimates()
     model.check_history()
-    for star in ["Mira", "Algol"] {
-      model.check_nights(star)
-      model.check_pages(star, 0, 2, limit)
-      model.check_pages(star, from, to, limit)
-    }
+    for star in ["Mira", "Algol"] { model.check_nights(star) }
+    model.check_pages(0, 2, limit)
+    model.check_pages(from, to, limit)
   })
 }
