@@ -150,18 +150,30 @@ fn find(state: State, id: Str) -> EstimateView {
 data Grounds is Json { reason: Reason }
 
 fn withdraw(caller: Observer, request: Request, id: Str, grounds: Grounds) -> Response {
+  claim before State.act_on(_, _, its_id, action, reason) {
+    its_id == id and action is :withdraw and reason == grounds.reason
+  }
+
   database.write(request, caller, (state, tx) => {
     http.json_of(200, act_and_view(edit state, tx, id, :withdraw, grounds.reason))
   })
 }
 
 fn flag(caller: Reviewer, request: Request, id: Str, grounds: Grounds) -> Response {
+  claim before State.act_on(_, _, its_id, action, reason) {
+    its_id == id and action is :flag and reason == grounds.reason
+  }
+
   database.write(request, caller, (state, tx) => {
     http.json_of(200, act_and_view(edit state, tx, id, :flag, grounds.reason))
   })
 }
 
 fn unflag(caller: Reviewer, request: Request, id: Str, grounds: Grounds) -> Response {
+  claim before State.act_on(_, _, its_id, action, reason) {
+    its_id == id and action is :unflag and reason == grounds.reason
+  }
+
   database.write(request, caller, (state, tx) => {
     http.json_of(200, act_and_view(edit state, tx, id, :unflag, grounds.reason))
   })
@@ -174,6 +186,8 @@ fn act_and_view(
   action: Action,
   reason: Reason,
 ) -> EstimateView {
+  claim if succeeds { result.id == id and result.is_of_its_row(state) }
+
   estimate = state.act_on(tx, id, action, reason)
   view(state, id, estimate)
 }
@@ -190,6 +204,8 @@ fn correct(
   _: UncheckedCorrection,
   body: http.Later<Correction>,
 ) -> Response {
+  claim before State.correct(_, _, its_id, _, _, _, quota) { its_id == id and quota == 1_000_000 }
+
   database.write(request, caller, (state, tx) => {
     _ = state.estimate_to_act_on(tx, id, :correct)
     new_id = tx.new_id()
@@ -204,6 +220,10 @@ fn correct_and_view(
   new_id: Str,
   correction: Correction,
 ) -> EstimateView {
+  claim if succeeds {
+    result.report == correction.report and result.is_of_its_row(state)
+  }
+
   replacement = state.correct(tx, id, correction.reason, new_id, correction.report)
   view(state, new_id, replacement)
 }
@@ -235,6 +255,12 @@ fn list(_: Observer, request: Request, star: Str, wanted: WantedEstimates) -> Es
 }
 
 fn list_mine(caller: Observer, request: Request, wanted: WantedEstimates) -> EstimatesPage {
+  claim if succeeds {
+    any page_of(_, scope, its_wanted) returned page {
+      scope == :observer(caller.id) and its_wanted == wanted and page == result
+    }
+  }
+
   database.read(request, state => page_of(state, :observer(caller.id), wanted))
 }
 
@@ -242,6 +268,10 @@ fn page_of(state: State, scope: Scope, wanted: WantedEstimates) -> EstimatesPage
   // A proof doesn't know which rows are on which page, so that's only tested.
   claim if succeeds {
     every shown in result.estimates { shown.is_of_its_row(state) }
+  }
+
+  claim if succeeds and wanted.standing is some(standing) {
+    every shown in result.estimates { shown.standing == standing }
   }
 
   if scope is :star(star) { state.check_star_exists(star) }

@@ -6,7 +6,7 @@ import ./charts { Chart, Revision }
 import ./names { Name }
 import ./nights
 import ./readings { Brightness, Reading }
-import ./standings { Event, Standing }
+import ./standings { Action, Event, Standing }
 
 // The bounds are in seconds, and keep every observation's night within the calendar.
 pub type ObservedAt = Moment
@@ -37,6 +37,17 @@ pub data Estimate {
   // The ids of the estimate that this one replaced, and of the one that replaced it.
   corrects: Text? = none,
   corrected_by: Text? = none,
+}
+
+// Whether that's the last action in its history, and it stands as that action leaves it.
+pub spec fn Estimate.ends_with(self, action: Action, reason: Str) -> Bool {
+  @history.last() is some(event)
+    and event.action == action
+    and event.reason == reason
+    and (action, @standing) is (:withdraw, :withdrawn)
+      | (:correct, :corrected)
+      | (:flag, :flagged)
+      | (:unflag, :active)
 }
 
 pub fn Estimate.record(edit self, take event: Event) {

@@ -135,3 +135,21 @@ pub proof fn limits_leave_the_average_alone(
   require without_it.describes(estimates[..at] + estimates[at + 1..])
   claim with_it.average == without_it.average
 }
+
+// Nor can an estimate that isn't active.
+pub proof fn excluded_leave_the_average_alone(
+  estimates: [Brightness?],
+  at: Size,
+  with_it: Summary,
+  without_it: Summary,
+) {
+  require at < estimates.size and estimates[at] is none
+  require with_it.describes(estimates)
+  require without_it.describes(estimates[..at] + estimates[at + 1..])
+  claim with_it.average == without_it.average
+}
+
+pub proof fn each_estimate_is_in_one_count(summary: Summary, estimates: [Brightness?]) {
+  require summary.describes(estimates)
+  claim summary.measured + summary.limits + summary.orphaned + summary.excluded == estimates.size
+}

@@ -146,10 +146,13 @@ pub State is saved_state.Stored {
     kept_by_right_user = tx.keeps_rule("only the right user changes a standing", by_right_user)
     proved require kept_by_right_user
 
-    is_replaced = estimates.all_changes(before.estimates, (id, _, new_estimate) => {
+    is_replaced = estimates.all_changes(before.estimates, (id, old_estimate, new_estimate) => {
       estimate = new_estimate else return true
-      new_id = estimate.corrected_by else return estimate.standing is not :corrected
-      estimate.standing is :corrected
+      if estimate.standing is not :corrected {
+        return estimate.corrected_by == old_estimate?.corrected_by
+      }
+
+      estimate.corrected_by is some(new_id)
         and not before.estimates.has(new_id)
         and estimates.get(new_id) is some(replacement)
         and replacement.corrects == id
@@ -158,7 +161,8 @@ pub State is saved_state.Stored {
     kept_replaced = tx.keeps_rule("a corrected estimate has a new replacement", is_replaced)
     proved require kept_replaced
 
-    replaces = estimates.all_changes(before.estimates, (id, _, new_estimate) => {
+    replaces = estimates.all_changes(before.estimates, (id, old_estimate, new_estimate) => {
+      if old_estimate is not none { return true }  // Neither link changes once it's set.
       estimate = new_estimate else return true
       old_id = estimate.corrects else return true
       estimates.get(old_id) is some(mistaken) and mistaken.corrected_by == id
@@ -176,7 +180,9 @@ pub State is saved_state.Stored {
 
 // What's true of all of the rows together. It's proved of a new store and kept by every change, and
 // nothing checks it as the server runs.
-pub spec fn State.is_valid(self) -> Bool { @has_whole_history() and @has_each_estimates_chart() }
+pub spec fn State.is_valid(self) -> Bool {
+  @has_whole_history() and @has_each_estimates_chart() and @has_whole_corrections()
+}
 
 // The superseded revisions are just those before the latest, each under its own number.
 spec fn State.has_whole_history(self) -> Bool {
@@ -205,7 +211,29 @@ spec fn State.has_each_estimates_chart(self) -> Bool {
   }
 }
 
+// A corrected estimate and its replacement name each other, and no other estimate has either link.
+spec fn State.has_whole_corrections(self) -> Bool {
+  every id: Text {
+    if @estimates.row(id) is some(estimate) {
+      (estimate.standing is :corrected) == (estimate.corrected_by is not none)
+        and (if estimate.corrected_by is some(new_id) {
+          @estimates.row(new_id) is some(later) and later.corrects == id
+        })
+        and (if estimate.corrects is some(old_id) {
+          @estimates.row(old_id) is some(earlier) and earlier.corrected_by == id
+        })
+    }
+  }
+}
+
 pub proof fn new_state_is_valid() { claim State {}.is_valid() }
+
+// Correcting an observation never makes it count twice.
+pub proof fn a_replacement_counts_alone(state: State, id: Text, one: Text, other: Text) {
+  require state.is_valid() and state.estimates.row(one) is some(first) and first.corrects == id
+  claim state.estimates.row(id) is some(mistaken) and state.counted_brightness(mistaken) is none
+  claim if state.estimates.row(other) is some(second) and second.corrects == id { other == one }
+}
 
 // ## Charts
 
@@ -332,6 +360,14 @@ const clock_allowance = 5m
 // This is twice what the most prolific visual observers have logged in a lifetime.
 const estimates_per_observer = 1_000_000
 
+// A report is accepted just if it isn't from the future, fits its chart and is within the quota.
+spec fn State.accepts(self, tx: Tx, report: Report, quota: Int) -> Bool {
+  report.observed_at <= tx.now + 5m
+    and @charts.row(report.chart) is some(chart)
+    and report.reading.brightness(chart.comparisons) is not :orphaned
+    and @estimates.count_by(it => it.observer, tx.user_id) < quota
+}
+
 pub fn State.log_estimate(
   edit self,
   tx: Tx,
@@ -342,13 +378,7 @@ pub fn State.log_estimate(
 ) -> Estimate {
   claim if succeeds { @estimates.row(id) == result and result.report == report }
   claim if succeeds { result.logged_at == tx.now }
-
-  // A report is accepted just if it isn't from the future, fits its chart and is within the quota.
-  claim succeeds
-    == (report.observed_at <= tx.now + 5m
-      and (old @charts).row(report.chart) is some(chart)
-      and report.reading.brightness(chart.comparisons) is not :orphaned
-      and (old @estimates).count_by(it => it.observer, tx.user_id) < quota)
+  claim succeeds == (old self).accepts(tx, report, quota)
 
   if report.observed_at > tx.now + clock_allowance {
     fail error.new(422, "The observation's time is in the future.", code: "in_the_future")
@@ -419,8 +449,31 @@ pub fn State.estimates_of(
 
 // ## Standings
 
+// This says again who may do what, so that the claims share no table or limit with the code.
+spec fn is_callers_action(estimate: Estimate, tx: Tx, action: Action) -> Bool {
+  if action is :flag | :unflag { tx.role >= 1 } else { tx.user_id == estimate.observer }
+}
+
+spec fn is_open_to(estimate: Estimate, action: Action) -> Bool {
+  match action {
+    :withdraw | :correct => estimate.standing is :active | :flagged
+    :flag =>
+      estimate.standing is :active and estimate.history.count(event => event.action is :flag) < 10
+    :unflag => estimate.standing is :flagged
+  }
+}
+
+spec fn State.allows(self, tx: Tx, id: Str, action: Action) -> Bool {
+  @estimates.row(id) is some(estimate)
+    and is_callers_action(estimate, tx, action)
+    and is_open_to(estimate, action)
+}
+
 // Fails unless the caller may take that action on the estimate as it stands.
 pub fn State.estimate_to_act_on(self, tx: Tx, id: Str, action: Action) -> Estimate {
+  claim succeeds == @allows(tx, id, action)
+  claim if succeeds { @estimates.row(id) == result }
+
   estimate = error.found(@estimates.get(id))
   match action {
     :withdraw | :correct => if estimate.observer != tx.user_id { fail error.forbidden() }
@@ -441,6 +494,13 @@ pub fn State.estimate_to_act_on(self, tx: Tx, id: Str, action: Action) -> Estima
 
 pub fn State.act_on(edit self, tx: Tx, id: Str, action: Action, reason: Reason) -> Estimate {
   require action is not :correct
+  claim succeeds == (old self).allows(tx, id, action)
+  claim if fails { identical(self, old self) }
+  claim if succeeds {
+    @estimates.row(id) == result and result.ends_with(action, reason)
+  }
+
+  claim @estimates.differs_only_at(old @estimates, id)
 
   var estimate = @estimate_to_act_on(tx, id, action)
   estimate.record(Event { action, by: tx.user_id, at: tx.now, reason })
@@ -458,6 +518,16 @@ pub fn State.correct(
   report: Report,
   quota: Int = estimates_per_observer,
 ) -> Estimate {
+  claim succeeds == ((old self).allows(tx, id, :correct) and (old self).accepts(tx, report, quota))
+  claim if fails { identical(self, old self) }
+  claim if succeeds {
+    @estimates.row(new_id) == result and result.report == report and result.corrects == id
+  }
+
+  claim if succeeds {
+    @estimates.row(id) is some(earlier) and earlier.ends_with(:correct, reason)
+  }
+
   var mistaken = @estimate_to_act_on(tx, id, :correct)
   replacement = @log_estimate(tx, new_id, report, quota, corrects: id)
   mistaken.record(Event { action: :correct, by: tx.user_id, at: tx.now, reason })
