@@ -2,7 +2,8 @@
 
 An HTTP service where observers log a variable star's brightness against two comparison stars on a
 chart, and read nightly averages. When a reviewer revises a chart, its estimates and their averages
-follow at once, while each original report and its first magnitude stay as they were.
+follow at once, while each original report and its first magnitude stay as they were. Observers can
+withdraw or correct their mistakes, and reviewers can flag doubtful reports.
 
 ## Running it
 Build it with `stet build`. List the users in tokens.txt, each with a name, a role (0 for an
@@ -32,7 +33,7 @@ Publish a chart, log an estimate and a fainter-than report, revise the chart, an
 
 The estimate was first 8.300, and the last reply is:
 
-    {"nights":[{"night":"2026-12-01","average":8.500,"measured":1,"limits":1,"orphaned":0}],"next":null}
+    {"nights":[{"night":"2026-12-01","average":8.500,"measured":1,"limits":1,"orphaned":0,"excluded":0}],"next":null}
 
 ## Routes
 | Route | Who | What it does |
@@ -42,7 +43,12 @@ The estimate was first 8.300, and the last reply is:
 | `GET /charts`, `GET /charts/:name` | Signed in | The latest revision of every chart, or of one |
 | `GET /charts/:name/revisions/:revision` | Signed in | Any revision |
 | `POST /estimates` | Signed in | Logs a report. `fraction` runs from 0 at `from` to 1 at `to` |
-| `GET /estimates/:id` | Signed in | The `report`, with its `first` and `current` results |
+| `GET /estimates/:id` | Signed in | The `report`, with its `first` and `current` results, `standing`, `corrects`, `corrected_by` and `history` |
+| `POST /estimates/:id/withdraw` | Its observer | Makes an `active` or `flagged` estimate `withdrawn`, for good |
+| `POST /estimates/:id/correct` | Its observer | Makes an `active` or `flagged` estimate `corrected`, for good, and logs the body's `report` in its place |
+| `POST /estimates/:id/flag` | Reviewers | Makes an `active` estimate `flagged`. Its eleventh flag gets 409 `too_many_flags` |
+| `POST /estimates/:id/unflag` | Reviewers | Makes a `flagged` estimate `active` |
+| `GET /my/estimates` | Signed in | The caller's estimates of all stars, in the order they were observed |
 | `GET /stars/:star/estimates` | Signed in | A star's estimates, in the order they were observed |
 | `GET /stars/:star/nights` | Signed in | Each observed night's `average`, or null, and its counts |
 | `GET /healthz` | Anyone | Whether the server is up |
@@ -52,17 +58,41 @@ The estimate was first 8.300, and the last reply is:
 - **A night** runs from noon UTC until the next noon, and is named by the date on which it begins.
 - **If a revision drops a comparison star,** the estimates that used it are orphaned and leave the
   averages. They return if a later revision has that label again.
+- **An action** takes a `reason` of 1 to 200 bytes with no control characters, as in
+  `{"reason": "wrong labels"}`, and adds its `action`, `by`, `at` and `reason` to the `history`. The
+  wrong caller gets 403, and the wrong standing 409 `wrong_standing`. The reply is 200 with the
+  estimate, or for `correct`, 201 with the new one, which may be of any chart and time.
+- **Only active estimates** are in a night's `average`, `measured`, `limits` and `orphaned`. The rest
+  are counted as `excluded`. They stay listed, and their `current` still follows revisions.
 - **Lists** take a `limit` (100, or up to 1,000), and the last page's `next` as `cursor`. A star's
-  lists also take `from` and `to`, which are nights, and include both.
+  lists and `/my/estimates` also take `from` and `to`, which are nights, and include both. Both lists
+  of estimates take `standing`, to show only that one.
 - **To retry a write safely,** send an `Idempotency-Key` header. A key lasts for a day.
 
 NOTES.md has the smaller rules, and the open questions.
 
+## Limits
+- Nights end at noon UTC everywhere, which can split an Australian evening.
+- Each active estimate weighs the same, whoever logged it.
+- Each user may log a million estimates, corrections included. There's no nightly quota, and none for
+  reviewers' charts and revisions. The remedy for abuse is removing the token, and restarting.
+- A chart keeps its name and star. Observers can correct their reports onto another chart.
+- Reports name no revision. A label always means the same comparison star, so reviewers must give a
+  different star a new label.
+- Estimates that were saved before standings existed open as `active`. A build from before then
+  refuses data that uses them, so take a backup before you upgrade.
+
 ## What's proved, and what's tested
 Proved for every route that saves, including any that's added later. Each is also checked on every
 change as the server runs:
-- No route changes or removes a saved estimate. A new one names the user who logged it, and its first
-  result is computed from its chart as it then stood.
+- No route removes a saved estimate, or changes anything but its standing, history and `corrected_by`.
+  A new one is active, names the user who logged it, and has a first result that's computed from its
+  chart as it then stood.
+- Only its observer withdraws or corrects an estimate, and then it never changes again. Only a
+  reviewer flags or unflags one. Each change adds one entry to its history, which says who made it
+  and when, and leaves the earlier entries alone.
+- An estimate becomes corrected in the same change that logs its replacement, and the two name each
+  other. So it has at most one replacement, and the two never both count.
 - Only a reviewer changes a chart. It starts at revision 1 and goes up by one, and each revision says
   who published it and when. The one that's replaced is kept unchanged, and nothing else enters the
   history.
@@ -72,21 +102,26 @@ Proved of the arithmetic:
   comparison stars. A fainter-than report never gets one, nor does an estimate that lacks a star.
 - Every observation's time is in exactly one night, and a range that's left open takes in that night.
 - An average is the mean of its magnitudes, to the nearest thousandth, and lies among them. Limits
-  don't move it, and a night in which nobody saw the star has none.
+  and excluded estimates don't move it, and a night has none unless an active estimate saw the star.
+- Each of a night's estimates is in exactly one of its four counts.
 
 Proved of today's routes:
 - A night's average and counts take each of the star's estimates in that night once, on the latest
-  revision of its chart, and take nothing else.
+  revision of its chart, and take nothing else. One that isn't active is only counted as excluded.
 - A page of nights has just the observed nights that were asked for, in order, up to its `next`. The
   following page begins there, so no night is skipped or listed twice.
-- An estimate that's shown has its saved report, observer and first result, and a current result from
-  its chart's latest revision. Any saved estimate is found by its id.
+- An estimate that's shown has its saved report, observer, first result, standing, links and history,
+  and a current result from its chart's latest revision. Any saved estimate is found by its id. A list
+  that's asked for one standing shows no other.
 - Every revision of a chart can be read, and is the one that was asked for.
 - A reviewer's new chart is accepted just if its name is free. A revision with valid labels is
   accepted just if a reviewer bases it on the latest one, and each label is visible or one that the
   chart has had. Each is saved as it was received.
 - A report is accepted just if it fits its chart, is within the quota of a million and is at most
   five minutes ahead of the clock, and it's saved as it was received.
+- An action is accepted just if the caller and the standing are those in the table of routes, and it
+  isn't an eleventh flag. A correction's report also has to be one that would be accepted as new. The
+  action is saved with its reason, and a refusal changes nothing.
 - Every route but the health check asks for a token.
 - No route asks the store for a whole range of rows as a list, apart from one lookup of a single id.
 
@@ -102,15 +137,17 @@ Where the proofs stop:
   between two requests is missed if it's before the cursor.
 
 Only tested:
-- Sign-in, the JSON of requests and replies, the rules for names, and idempotency keys.
+- Sign-in, the JSON of requests and replies, the rules for names and reasons, and idempotency keys.
+- Which status a refusal gets, and the order of the checks.
 - Which estimates or charts are on which page of their lists, and reading a chart's latest revision.
 - That a write's reply shows what it saved.
 - That the memory for an average doesn't grow with its night.
 - That races, crashes and disk faults lose no acknowledged write.
 
-The whole server is also compared with a plain model, on generated reports, revisions, crashes and
-pages. The quota is tested with a limit of 2, and not at its real size.
+The whole server is also compared with a plain model, on generated reports, actions, revisions,
+crashes and pages. The quota is tested with a limit of 2, and not at its real size.
 
-On four cores, a million estimates took 180 MB of memory. Averaging them all in one night took 1.2 s,
-and no memory to speak of. A report that's sent with an idempotency key takes about 1 KB more for a
-day, so one observer's whole quota can take 1.1 GB.
+On four cores, a million estimates with the longest labels took 360 MB of memory, and 740 MB once all
+were withdrawn with the longest reason. Averaging them all in one night took 1.5 s, and no memory to
+speak of. A page for one `standing` may have to read all of its list's excluded estimates, which took
+2 s for a million. A report that's sent with an idempotency key takes about 1 KB more for a day.
