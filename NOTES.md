@@ -56,5 +56,6 @@
   number of flags (409), in that order. But an observer who flags or unflags always gets 403. What's
   in a correction's report is judged after all of those, even if it's malformed.
 - A reviewer may flag or unflag their own estimate.
+- A write that's repeated with its idempotency key gets its first reply, with the estimate as it was.
 - Any role from 1 up is a reviewer's, and reviewers may log estimates too. A change to the tokens file
   takes effect when the server restarts.

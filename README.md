@@ -150,4 +150,5 @@ crashes and pages. The quota is tested with a limit of 2, and not at its real si
 On four cores, a million estimates with the longest labels took 360 MB of memory, and 740 MB once all
 were withdrawn with the longest reason. Averaging them all in one night took 1.5 s, and no memory to
 speak of. A page for one `standing` may have to read all of its list's excluded estimates, which took
-2 s for a million. A report that's sent with an idempotency key takes about 1 KB more for a day.
+2 s for a million. A report that's sent with an idempotency key takes about 1 KB more for a day, so
+one observer's whole quota can take over 1 GB.

@@ -99,6 +99,7 @@ test "an action needs an estimate, and the right caller" {
 
     for action in ["flag", "unflag"] {
       expect post_action("cy", e4, action).status() == 403
+      expect post_action("cy", "other", action, reason: "").status() == 403
       expect post_action("rita", "other", action).status() == 404
     }
 
