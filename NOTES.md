@@ -1,10 +1,9 @@
 # Notes
 
 ## Open questions
-- **Should the correction of a flagged estimate be flagged too?** Today it's active, as the ticket
-  says, so an observer can undo any flag by sending the same report as a correction.
-- **Should a reviewer be able to set aside an estimate that has had its ten flags?** Today, once the
-  tenth is lifted, it stays in its average unless its observer withdraws or corrects it.
+- **Should a rename be refused if its new label is a dropped star's?** Today it's accepted, since the
+  ticket only refuses a label on the latest revision. The dropped star's estimates stay orphaned, and
+  it can't return until the other star is renamed again.
 
 ## Rules that must always hold
 1. My report and its first magnitude stay exactly as they were saved, whatever happens later.
@@ -22,6 +21,9 @@
    history only grows.
 9. A correction happens wholly or not at all, so an estimate has at most one replacement, and the two
    never both count.
+10. My estimate keeps its current magnitude when one of its comparison stars is renamed, and follows
+    that star afterwards, whichever star takes the label that I reported.
+11. A refused rename changes nothing.
 
 ## Other rules
 - Magnitudes run from -30 to 40. They and fractions have at most three decimal places, and a number
@@ -34,6 +36,13 @@
 - A report is computed on its chart's latest revision, whenever it was observed. It gets 422 if that
   lacks one of its stars, or if there's no such chart.
 - A fainter-than report's limit follows revisions too. If its star is dropped, it's orphaned.
+- A report's labels mean the stars that had them when it was logged, and it's always shown with those
+  labels. A correction's report is a new one, so it uses the latest labels.
+- A rename frees its old label for another star, and keeps the star's place in the chart's order. To
+  undo it, rename the star back: a revision that has the old label doesn't mean that star.
+- A label that a revision adds brings back the star that was last dropped under it and hasn't
+  returned. If there's none, it's a new star. A rename never brings a star back.
+- A rename's `from` gets 400 if it isn't a name at all, as a report's label does.
 - An observation's time needs an offset, is kept to the microsecond and is shown in UTC. It may be as
   old as the year 1, and at most five minutes ahead of the server's clock.
 - Two identical reports are two estimates, unless they share an idempotency key.

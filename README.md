@@ -76,6 +76,10 @@ NOTES.md has the smaller rules, and the open questions.
 - Each active estimate weighs the same, whoever logged it.
 - Each user may log a million estimates, corrections included. There's no nightly quota, and none for
   reviewers' charts and revisions. The remedy for abuse is removing the token, and restarting.
+- A correction is active even if it replaces a flagged estimate. A reviewer who still doubts it flags
+  it afresh.
+- Once its tenth flag is lifted, an estimate can't be flagged again, so reviewers should leave that
+  flag on while they're in doubt.
 - A chart keeps its name and star. Observers can correct their reports onto another chart.
 - Reports name no revision. A label always means the same comparison star, so reviewers must give a
   different star a new label.
