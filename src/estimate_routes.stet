@@ -86,7 +86,10 @@ spec fn EstimateView.shows(self, state: State, saved: Estimate) -> Bool {
     and @history == saved.history
     and nights.start_of(@night) <= saved.report.observed_at < nights.end_of(@night)
     and state.charts.row(saved.report.chart) is some(chart)
-    and @current.shows(saved.report.computed_on(chart))
+    and @current.shows(Computed {
+      revision: chart.revision,
+      brightness: state.latest_brightness(saved),
+    })
 }
 
 spec fn EstimateView.is_of_its_row(self, state: State) -> Bool {
@@ -96,8 +99,19 @@ spec fn EstimateView.is_of_its_row(self, state: State) -> Bool {
 fn view(state: State, id: Str, estimate: Estimate) -> EstimateView {
   claim result.id == id and result.shows(state, estimate)
 
-  Estimate { star, observer, logged_at, report, first, standing, history, corrects, corrected_by } =
-    estimate
+  Estimate {
+    star,
+    observer,
+    logged_at,
+    report,
+    first,
+    standing,
+    history,
+    corrects,
+    corrected_by,
+    identities: _,
+  } = estimate
+
   EstimateView {
     id,
     star,
@@ -106,7 +120,7 @@ fn view(state: State, id: Str, estimate: Estimate) -> EstimateView {
     night: nights.night_of(report.observed_at),
     report,
     first: computed_view(first),
-    current: computed_view(state.current(report)),
+    current: computed_view(state.current(estimate)),
     standing,
     corrects,
     corrected_by,

@@ -3,6 +3,7 @@ import json { Json }
 import time { Date }
 import server/store
 import ./charts { Chart, Revision }
+import ./labels { Identity, first_holder }
 import ./names { Name }
 import ./nights
 import ./readings { Brightness, Reading }
@@ -17,6 +18,7 @@ pub data Report is Json { chart: Name, observed_at: ObservedAt, reading: Reading
 // What a report comes to on one revision of its chart.
 pub data Computed { revision: Revision, brightness: Brightness }
 
+// This goes by the labels alone, so it only suits the revision that a report is logged on.
 pub fn Report.computed_on(self, chart: Chart) -> Computed {
   Computed { revision: chart.revision, brightness: @reading.brightness(chart.comparisons) }
 }
@@ -37,6 +39,15 @@ pub data Estimate {
   // The ids of the estimate that this one replaced, and of the one that replaced it.
   corrects: Text? = none,
   corrected_by: Text? = none,
+
+  // The stars that the report's labels meant when it was logged. To save memory, this leaves out a
+  // label that meant its first holder, as they all do on a chart that has had no rename.
+  identities: Map<Name, Identity> = Map(),
+}
+
+// The comparison star that one of the report's labels meant.
+pub fn Estimate.identity_of(self, label: Name) -> Identity {
+  @identities.get(label) else first_holder(label)
 }
 
 // Whether that's the last action in its history, and it stands as that action leaves it.

@@ -14,6 +14,13 @@ pub data FainterThan { comparison: Name }
 pub type Reading = between(Between) | fainter_than(FainterThan)
 pub Reading is Json { tag = :member("kind") }
 
+pub fn Reading.labels(self) -> List<Name> {
+  match self {
+    :between(seen) => [seen.from, seen.to]
+    :fainter_than(unseen) => [unseen.comparison]
+  }
+}
+
 // A `limit` only says that the star was fainter than that. A reading is `orphaned` on a chart that
 // lacks one of its comparison stars.
 pub type Brightness = measured(Magnitude) | limit(Magnitude) | orphaned
@@ -35,12 +42,17 @@ pub fn Reading.brightness(self, comparisons: Comparisons) -> Brightness {
   // A star that nobody saw is never given a magnitude.
   claim if result is :measured(_) { self is not :fainter_than(_) }
 
+  @brightness_by(label => comparisons.get(label))
+}
+
+// `magnitude_of` is given each of the reading's labels, and returns none for a missing star.
+pub fn Reading.brightness_by(self, magnitude_of: fn(Name) -> Magnitude?) -> Brightness {
   match self {
     :between(seen) => {
-      from = comparisons.get(seen.from) else return :orphaned
-      to = comparisons.get(seen.to) else return :orphaned
+      from = magnitude_of(seen.from) else return :orphaned
+      to = magnitude_of(seen.to) else return :orphaned
       :measured(interpolate(from, to, seen.fraction))
     }
-    :fainter_than(unseen) => :limit(comparisons.get(unseen.comparison) else return :orphaned)
+    :fainter_than(unseen) => :limit(magnitude_of(unseen.comparison) else return :orphaned)
   }
 }

@@ -6,6 +6,8 @@ import server/store
 import ./access
 import ./charts { Chart, ChartIndexes, Comparisons }
 import ./estimates { Computed, Estimate, EstimateIndexes, Report }
+import ./labels { Identity, Labels, first_holder }
+import ./magnitudes { Magnitude, interpolate }
 import ./names { Name }
 import ./nights { Summary, Tally }
 import ./readings { Brightness }
@@ -21,6 +23,9 @@ pub type State {
   // By the estimate's id.
   pub readonly estimates: store.Table<Text, Estimate, store.InMemory, EstimateIndexes> =
     store.Table(),
+
+  // Which comparison star each chart's labels mean.
+  pub readonly labels: Labels = Labels(),
 }
 
 pub State is store.Tables
@@ -30,7 +35,7 @@ pub const database = saved_state.Database<State>.new()
 pub State is saved_state.Stored {
   fn rules(before: State, after: State, edit tx: Tx) {
     // A new table won't compile until it's listed here.
-    State { charts, superseded, estimates } = after
+    State { charts, superseded, estimates, labels } = after
 
     by_reviewer = charts.all_changes(before.charts, (_, _, _) => tx.role >= access.reviewer_role)
     kept_by_reviewer = tx.keeps_rule("only a reviewer changes a chart", by_reviewer)
@@ -107,6 +112,17 @@ pub State is saved_state.Stored {
 
     kept_fits_chart = tx.keeps_rule("an estimate's first result is from its chart", fits_chart)
     proved require kept_fits_chart
+
+    has_its_stars = estimates.all_changes(before.estimates, (_, old_estimate, new_estimate) => {
+      if old_estimate is not none { return true }  // Its stars may have been renamed since.
+      estimate = new_estimate else return true
+      estimate.report.reading.labels().all(label => {
+        estimate.identity_of(label) == labels.holder(estimate.report.chart, label)
+      })
+    })
+
+    kept_its_stars = tx.keeps_rule("an estimate is of the stars that had its labels", has_its_stars)
+    proved require kept_its_stars
 
     starts_active = estimates.all_changes(before.estimates, (_, old_estimate, new_estimate) => {
       estimate = new_estimate else return true
@@ -407,20 +423,57 @@ pub fn State.log_estimate(
     report,
     first,
     corrects,
+    identities: @identities_for(report),
   }
 
   @estimates.insert(id, estimate)
   estimate
 }
 
-// What a saved report comes to on the latest revision of its chart.
-pub fn State.current(self, report: Report) -> Computed {
-  claim @charts.row(report.chart) is some(chart)
-    and result.revision == chart.revision
-    and result.brightness == report.reading.brightness(chart.comparisons)
+fn State.identities_for(self, report: Report) -> Map<Name, Identity> {
+  var identities = Map<Name, Identity>()
+  for label in report.reading.labels() {
+    holder = @labels.holder(report.chart, label)
+    if holder != first_holder(label) { identities[label] = holder }
+  }
 
-  @charts.read(report.chart, chart => report.computed_on(chart))
-    else panic("the rules keep every estimate's chart")
+  identities
+}
+
+// What a saved estimate comes to on the latest revision of its chart, whatever its comparison stars
+// are called there.
+pub fn State.current(self, estimate: Estimate) -> Computed {
+  claim @charts.row(estimate.report.chart)?.revision == result.revision
+    and result.brightness == @latest_brightness(estimate)
+
+  report = estimate.report
+  @charts.read(report.chart, chart => {
+    brightness = report.reading.brightness_by(label => {
+      @labels.magnitude_of(report.chart, chart.comparisons, estimate.identity_of(label))
+    })
+
+    Computed { revision: chart.revision, brightness }
+  }) else panic("the rules keep every estimate's chart")
+}
+
+// The magnitude that the star behind one of the estimate's labels has now.
+spec fn State.latest_magnitude(self, estimate: Estimate, label: Name) -> Magnitude? {
+  chart = try @charts.row(estimate.report.chart)
+  @labels.magnitude_of(estimate.report.chart, chart.comparisons, estimate.identity_of(label))
+}
+
+pub spec fn State.latest_brightness(self, estimate: Estimate) -> Brightness {
+  match estimate.report.reading {
+    :between(seen) => {
+      from = @latest_magnitude(estimate, seen.from) else return :orphaned
+      to = @latest_magnitude(estimate, seen.to) else return :orphaned
+      :measured(interpolate(from, to, seen.fraction))
+    }
+    :fainter_than(unseen) => {
+      limit = @latest_magnitude(estimate, unseen.comparison) else return :orphaned
+      :limit(limit)
+    }
+  }
 }
 
 type EstimatesByTime = store.Iter<Text, Estimate, store.InMemory, store.ByIndex<(Text, Moment)>>
@@ -608,13 +661,8 @@ spec fn State.rows_in(self, star: Str, night: Date) -> [(Text, Estimate)] {
   @estimates.entries().filter(row => is_in(row.1, star, night))
 }
 
-spec fn State.latest_brightness(self, report: Report) -> Brightness {
-  chart = @charts.row(report.chart) else return :orphaned
-  report.reading.brightness(chart.comparisons)
-}
-
 spec fn State.counted_brightness(self, estimate: Estimate) -> Brightness? {
-  if estimate.standing is :active { @latest_brightness(estimate.report) } else { none }
+  if estimate.standing is :active { @latest_brightness(estimate) } else { none }
 }
 
 // One for each of the night's estimates, which is none unless that estimate is active.
@@ -651,7 +699,7 @@ pub fn State.summary_of(self, star: Str, night: Date) -> Summary {
     prove done < rows.size and row.key() == rows[done].0
     estimate = row.value()
     brightness: Brightness? = if estimate.standing is :active {
-      @current(estimate.report).brightness
+      @current(estimate).brightness
     } else {
       none
     }

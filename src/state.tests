@@ -231,6 +231,13 @@ test "an estimate's first result is from its chart" {
     == "an estimate's first result is from its chart"
 }
 
+test "an estimate is of the stars that had its labels" {
+  var estimate = sample_estimate()
+  estimate.identities["B"] = first_holder("A")
+  expect broken_rule("ann", 0, state => state.estimates.insert("e2", estimate))
+    == "an estimate is of the stars that had its labels"
+}
+
 test "each observer has a quota of their own" {
   var state = sample_state()
   report = sample_estimate().report
