@@ -4,8 +4,8 @@ import json { Json }
 import server/http { Created, Reply, Request, Response }
 import server/verbs { Verbs }
 import ./access { Observer, Reviewer }
-import ./charts { Chart, Comparisons, NewComparisons, Revision }
-import ./names { PathName }
+import ./charts { Chart, Comparisons, NewComparisons, Rename, Revision }
+import ./names { Name, PathName }
 import ./paging { PageSize }
 import ./state { database, State }
 
@@ -14,17 +14,21 @@ pub fn add_routes(edit router: http.Router<Text>) {
   router.read("GET /charts", list)
   router.read("GET /charts/:name", show)
   router.write("POST /charts/:name/revisions", revise)
+  router.write("POST /charts/:name/rename", rename)
   router.read("GET /charts/:name/revisions/:revision", show_revision)
 }
 
-data ChartView is Json {
+data ChartView {
   name: Text,
   star: Text,
   revision: Int,
   comparisons: Comparisons,
   reviewer: Text,
   published_at: Moment,
+  renamed: Rename?,
 }
+
+ChartView is Json { writes_null = true }
 
 fn view(name: Str, chart: Chart) -> ChartView {
   claim result.name == name
@@ -33,9 +37,10 @@ fn view(name: Str, chart: Chart) -> ChartView {
     and result.comparisons == chart.comparisons
     and result.reviewer == chart.reviewer
     and result.published_at == chart.published_at
+    and result.renamed == chart.renamed
 
-  Chart { star, revision, comparisons, reviewer, published_at } = chart
-  ChartView { name, star, revision, comparisons, reviewer, published_at }
+  Chart { star, revision, comparisons, reviewer, published_at, renamed } = chart
+  ChartView { name, star, revision, comparisons, reviewer, published_at, renamed }
 }
 
 data NewChart is Json { name: PathName, star: PathName, comparisons: NewComparisons }
@@ -60,6 +65,19 @@ fn revise(caller: Reviewer, request: Request, name: Str, new: NewRevision) -> Re
 
   database.write(request, caller, (state, tx) => {
     chart = state.revise_chart(tx, name, new.based_on, new.comparisons)
+    Created(view(name, chart)).respond()
+  })
+}
+
+data NewLabel is Json { based_on: Revision, from: Name, to: Name }
+
+fn rename(caller: Reviewer, request: Request, name: Str, new: NewLabel) -> Response {
+  claim before State.rename_comparison(_, _, its_name, based_on, asked) {
+    its_name == name and based_on == new.based_on and asked.from == new.from and asked.to == new.to
+  }
+
+  database.write(request, caller, (state, tx) => {
+    chart = state.rename_comparison(tx, name, new.based_on, Rename { from: new.from, to: new.to })
     Created(view(name, chart)).respond()
   })
 }

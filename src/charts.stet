@@ -1,4 +1,5 @@
 // A chart gives the magnitudes of the steady stars around one variable star.
+import json { Json }
 import server/store
 import ./magnitudes { Magnitude }
 import ./names { Name }
@@ -13,6 +14,21 @@ pub type NewComparisons = Comparisons
 
 pub type Revision = Int where it >= 1
 
+// A change to one comparison star's label.
+pub data Rename is Json { from: Name, to: Name }
+
+// The star keeps its place in the chart's order.
+pub fn Rename.applied_to(self, comparisons: Comparisons) -> Comparisons {
+  require comparisons.has(@from) and not comparisons.has(@to)
+
+  var renamed = Map<Name, Magnitude>()
+  for label, magnitude in comparisons {
+    renamed[if label == @from { @to } else { label }] = magnitude
+  }
+
+  renamed
+}
+
 // One revision of a chart.
 pub data Chart {
   star: Name,
@@ -20,6 +36,7 @@ pub data Chart {
   comparisons: Comparisons,
   reviewer: Text,
   published_at: Moment,
+  renamed: Rename? = none,
 }
 
 pub data ChartIndexes { star: store.Index<Text> }

@@ -36,6 +36,14 @@ pub fn post_revision(by: Str, chart: Str, based_on: Int, comparisons: Str) -> Re
   client(by).post("/charts/{chart}/revisions", body)
 }
 
+pub fn rename_json(based_on: Int, from: Str, to: Str) -> Text {
+  json.object().put("based_on", based_on).put("from", from).put("to", to).finish()
+}
+
+pub fn post_rename(by: Str, chart: Str, based_on: Int, from: Str, to: Str) -> Reply {
+  client(by).post("/charts/{chart}/rename", rename_json(based_on, from, to))
+}
+
 pub fn between(from: Str, to: Str, fraction: Str) -> Text {
   "\{\"kind\":\"between\",\"from\":\"{from}\",\"to\":\"{to}\",\"fraction\":{fraction}}"
 }

@@ -4,7 +4,7 @@ import time { Date }
 import server/saved_state { Tx }
 import server/store
 import ./access
-import ./charts { Chart, ChartIndexes, Comparisons }
+import ./charts { Chart, ChartIndexes, Comparisons, Rename }
 import ./estimates { Computed, Estimate, EstimateIndexes, Report }
 import ./labels { Identity, Labels, first_holder }
 import ./magnitudes { Magnitude, interpolate }
@@ -81,6 +81,18 @@ pub State is saved_state.Stored {
 
     kept_was_replaced = tx.keeps_rule("only a replaced revision is superseded", was_replaced)
     proved require kept_was_replaced
+
+    by_rename = labels.holders.all_changes(before.labels.holders, (key, _, _) => {
+      (name, label) = key
+      new_rename(before, after, name) is some(rename)
+        and (label == rename.from or label == rename.to)
+    })
+      and labels.places.all_changes(before.labels.places, (key, _, _) => {
+        new_rename(before, after, key.0) is not none
+      })
+
+    kept_by_rename = tx.keeps_rule("only a rename changes what a label means", by_rename)
+    proved require kept_by_rename
 
     reports_are_fixed = estimates.all_changes(before.estimates, (_, old_estimate, new_estimate) => {
       was = old_estimate else return true
@@ -194,6 +206,12 @@ pub State is saved_state.Stored {
   }
 }
 
+// The rename that a change published on that chart, if there's one.
+fn new_rename(before: State, after: State, name: Str) -> Rename? {
+  chart = try after.charts.get(name)
+  if before.charts.get(name)?.revision == chart.revision { none } else { chart.renamed }
+}
+
 // What's true of all of the rows together. It's proved of a new store and kept by every change, and
 // nothing checks it as the server runs.
 pub spec fn State.is_valid(self) -> Bool {
@@ -299,17 +317,52 @@ pub fn State.revise_chart(
     @charts.row(name) == result and result.comparisons == comparisons
   }
 
+  claim if succeeds { result.renamed is none }
+
+  latest = @chart_to_revise(tx, name, based_on)
+  if not comparisons.all((label, _) => @may_use_label(name, label)) { fail invisible_label() }
+
+  @publish_after(tx, name, latest, comparisons, renamed: none)
+}
+
+// Publishes a revision in which one comparison star has a new label.
+pub fn State.rename_comparison(
+  edit self,
+  tx: Tx,
+  name: Str,
+  based_on: Int,
+  rename: Rename,
+) -> Chart {
+  latest = @chart_to_revise(tx, name, based_on)
+  if not @may_use_label(name, rename.to) { fail invisible_label() }
+  if not latest.comparisons.has(rename.from) { fail unknown_comparison() }
+  if latest.comparisons.has(rename.to) {
+    fail error.conflict("A comparison star already has that label.", code: "label_in_use")
+  }
+
+  @labels.rename(name, rename.from, rename.to)
+  @publish_after(tx, name, latest, rename.applied_to(latest.comparisons), rename)
+}
+
+// Fails unless the caller may publish the revision after `based_on`.
+fn State.chart_to_revise(self, tx: Tx, name: Str, based_on: Int) -> Chart {
   check_is_reviewer(tx)
   latest = error.found(@charts.get(name))
   if latest.revision != based_on {
     fail error.conflict("That isn't the chart's latest revision.", code: "stale_revision")
   }
 
-  // An older label has to stay usable, or its estimates would be orphaned for good.
-  if not comparisons.all((label, _) => names.is_visible(label) or @has_had_label(name, label)) {
-    fail error.bad_request("A new label can't have an invisible character or an unusual space.")
-  }
+  latest
+}
 
+fn State.publish_after(
+  edit self,
+  tx: Tx,
+  name: Str,
+  latest: Chart,
+  comparisons: Comparisons,
+  renamed: Rename?,
+) -> Chart {
   revision = latest.revision + 1
   chart = Chart {
     star: latest.star,
@@ -317,11 +370,29 @@ pub fn State.revise_chart(
     comparisons,
     reviewer: tx.user_id,
     published_at: tx.now,
+    renamed,
   }
 
   @superseded.insert((name, latest.revision), latest)
   @charts.put(name, chart)
   chart
+}
+
+// An older label has to stay usable, or its estimates would be orphaned for good.
+fn State.may_use_label(self, name: Str, label: Str) -> Bool {
+  names.is_visible(label) or @has_had_label(name, label)
+}
+
+fn invisible_label() -> error.Error {
+  error.bad_request("A new label can't have an invisible character or an unusual space.")
+}
+
+fn unknown_comparison() -> error.Error {
+  error.new(
+    422,
+    "A comparison star isn't on the chart's latest revision.",
+    code: "unknown_comparison",
+  )
 }
 
 spec fn State.is_on_some_revision(self, name: Str, label: Str) -> Bool {
@@ -404,13 +475,7 @@ pub fn State.log_estimate(
     else fail error.new(422, "No chart has that name.", code: "unknown_chart")
 
   first = report.computed_on(chart)
-  if first.brightness is :orphaned {
-    fail error.new(
-      422,
-      "A comparison star isn't on the chart's latest revision.",
-      code: "unknown_comparison",
-    )
-  }
+  if first.brightness is :orphaned { fail unknown_comparison() }
 
   if @estimates.count_by(it => it.observer, tx.user_id) >= quota {
     fail error.conflict("You have logged as many estimates as you may.", code: "over_quota")

@@ -1,0 +1,155 @@
+// Tests of renaming a comparison star, through the server.
+import server/scenarios { Reply, kill, start }
+import ./scenes {
+  between, client, fainter_than, log_report, post_action, post_chart, post_rename, post_report,
+  post_revision, rename_json, with_server,
+}
+
+with scenarios
+
+const evening = "2026-12-01T21:00:00Z"
+
+// Adds X1 and three estimates, and returns their ids. They're 8.600, 8.650 and fainter than 11.900.
+fn add_night() -> [Text; 3] {
+  expect post_chart("rita", "X1", "SS Cyg", `{"A":8.4,"B":8.9,"C":11.9}`).status() == 201
+  [
+    log_report("ann", between("A", "B", "0.4"), evening),
+    log_report("bob", between("B", "A", "0.5"), evening),
+    log_report("cy", fainter_than("C"), evening),
+  ]
+}
+
+fn chart() -> Reply { client("bo").get("/charts/X1") }
+fn shown(id: Str) -> Reply { client("bo").get("/estimates/{id}") }
+fn magnitude(id: Str) -> Text { shown(id).json_at("current.magnitude") }
+fn limit(id: Str) -> Text { shown(id).json_at("current.fainter_than") }
+fn refusal(reply: Reply) -> Text { "{reply.status()} {reply.text_at("error")}" }
+
+// The night's average, and then its `measured`, `limits`, `orphaned` and `excluded`.
+fn night() -> Text {
+  page = client("bo").get("/stars/SS%20Cyg/nights")
+  fields = ["average", "measured", "limits", "orphaned", "excluded"]
+  fields.map(field => page.json_at("nights.0.{field}")).join(" ")
+}
+
+fn rename(from: Str, to: Str, by: Str = "rita") {
+  expect post_rename(by, "X1", chart().int_at("revision"), from, to).status() == 201
+}
+
+fn revise(comparisons: Str) {
+  expect post_revision("rita", "X1", chart().int_at("revision"), comparisons).status() == 201
+}
+
+test "a rename publishes a revision, and moves no magnitude, even after a restart" {
+  with_server(() => {
+    [e1, _, _] = add_night()
+    logged = shown(e1)
+    reply = post_rename("rita", "X1", 1, "A", "84")
+    expect reply.status() == 201 and reply.int_at("revision") == 2
+    expect reply.json_at("comparisons") == `{"84":8.400,"B":8.900,"C":11.900}`
+    expect reply.json_at("renamed") == `{"from":"A","to":"84"}`
+    if each(false, true) {
+      kill()
+      start([])
+    }
+
+    expect chart().body == reply.body
+    expect client("bo").get("/charts").json_at("charts.0") == reply.body
+    expect magnitude(e1) == "8.600" and shown(e1).int_at("current.revision") == 2
+    for field in ["report", "first"] { expect shown(e1).json_at(field) == logged.json_at(field) }
+    expect night() == "8.625 2 1 0 0"
+  })
+}
+
+test "estimates follow a renamed star's later magnitudes" {
+  with_server(() => {
+    [e1, e2, _] = add_night()
+    rename("A", "84")
+    revise(`{"84":8.5,"B":8.9,"C":11.9}`)
+    expect chart().int_at("revision") == 3
+    expect [1, 2, 3].map(n => client("bo").get("/charts/X1/revisions/{n}").json_at("renamed"))
+      == ["null", `{"from":"A","to":"84"}`, "null"]
+    expect magnitude(e1) == "8.660" and magnitude(e2) == "8.700"
+    expect night() == "8.680 2 1 0 0"
+  })
+}
+
+test "a new report has to use the new label" {
+  with_server(() => {
+    _ = add_night()
+    rename("A", "84")
+    expect refusal(post_report("cy", between("A", "B", "0.8"), evening)) == "422 unknown_comparison"
+    reply = post_report("cy", between("84", "B", "0.8"), evening)
+    expect reply.status() == 201 and reply.json_at("first.magnitude") == "8.800"
+    expect night() == "8.683 3 1 0 0"
+  })
+}
+
+test "estimates and limits follow one rename after another" {
+  with_server(() => {
+    [e1, _, e3] = add_night()
+    rename("A", "84")
+    rename("84", "85", by: "rex")
+    rename("C", "119")
+    revise(`{"85":8.5,"B":8.9,"119":12}`)
+    expect chart().int_at("revision") == 5
+    expect magnitude(e1) == "8.660" and limit(e3) == "12.000"
+    expect night() == "8.680 2 1 0 0"
+  })
+}
+
+test "a renamed star's estimates are orphaned if it's dropped, and return if it does" {
+  with_server(() => {
+    _ = add_night()
+    rename("A", "84")
+    revise(`{"B":8.9,"C":11.9}`)
+    expect night() == "null 0 1 2 0"
+    revise(`{"84":8.4,"B":8.9,"C":11.9}`)
+    expect night() == "8.625 2 1 0 0"
+  })
+}
+
+test "a flagged estimate follows a rename too" {
+  with_server(() => {
+    [_, e2, _] = add_night()
+    expect post_action("rita", e2, "flag").status() == 200
+    rename("A", "84")
+    revise(`{"84":8.5,"B":8.9,"C":11.9}`)
+    expect shown(e2).text_at("standing") == "flagged" and magnitude(e2) == "8.700"
+    expect night() == "8.660 1 1 0 1"
+    expect post_action("rex", e2, "unflag").status() == 200
+    expect night() == "8.680 2 1 0 0"
+  })
+}
+
+test "a refused rename changes nothing" {
+  with_server(() => {
+    _ = add_night()
+    before = chart().body
+    expect post_rename("ann", "X1", 1, "A", "84").status() == 403
+    expect post_rename("rita", "X9", 1, "A", "84").status() == 404
+    expect refusal(post_rename("rita", "X1", 2, "A", "84")) == "409 stale_revision"
+    expect post_rename("rita", "X1", 1, "A", "a/b").status() == 400
+    expect refusal(post_rename("rita", "X1", 1, "Z", "B")) == "422 unknown_comparison"
+    for to in ["B", "A"] {
+      expect refusal(post_rename("rita", "X1", 1, "A", to)) == "409 label_in_use"
+    }
+
+    expect chart().body == before and night() == "8.625 2 1 0 0"
+  })
+}
+
+fn send_keyed_rename() -> Reply {
+  client("rita")
+    .with_header("idempotency-key", "key-1")
+    .post("/charts/X1/rename", rename_json(1, "A", "84"))
+}
+
+test "a rename that's repeated with its key happens once" {
+  with_server(() => {
+    _ = add_night()
+    for reply in [send_keyed_rename(), send_keyed_rename()] {
+      expect reply.status() == 201 and reply.int_at("revision") == 2 and reply.body == chart().body
+    }
+  })
+}
