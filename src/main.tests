@@ -5,7 +5,7 @@ import server/request_search
 import server/scenarios { Reply, anonymous }
 import ./scenes {
   add_usual_chart, between, client, fainter_than, last_evening, log_report, post_action, post_chart,
-  post_correction, post_revision, report_json, with_server,
+  post_correction, post_rename, post_revision, report_json, with_server,
 }
 
 with scenarios
@@ -27,7 +27,7 @@ test "every route but the health check needs a token" {
         expect client("bo").get(path).status() == 200 and caller.get(path).status() == 401
       }
 
-      for path in ["/charts", "/charts/X1/revisions", "/estimates"] {
+      for path in ["/charts", "/charts/X1/revisions", "/charts/X1/rename", "/estimates"] {
         expect caller.post(path, `{}`).status() == 401
       }
 
@@ -181,6 +181,8 @@ fn set_up_chart(name: Str) -> Customer {
   }
 
   expect post_revision(reviewer, chart, 1, `{"A":8,"B":10}`).status() == 201
+  expect post_rename(reviewer, chart, 2, "B", "100").status() == 201
+  expect post_rename(reviewer, chart, 3, "100", "B").status() == 201  // so the reports still fit
   Customer {
     people: [client(reviewer), client(observer)],
     refused: [

@@ -1,8 +1,9 @@
 // Tests of renaming a comparison star, through the server.
+import tasks
 import server/scenarios { Reply, kill, start }
 import ./scenes {
-  between, client, fainter_than, log_report, post_action, post_chart, post_rename, post_report,
-  post_revision, rename_json, with_server,
+  between, client, fainter_than, log_report, post_action, post_chart, post_correction, report_json,
+  post_rename, post_report, post_revision, rename_json, with_server,
 }
 
 with scenarios
@@ -151,5 +152,103 @@ test "a rename that's repeated with its key happens once" {
     for reply in [send_keyed_rename(), send_keyed_rename()] {
       expect reply.status() == 201 and reply.int_at("revision") == 2 and reply.body == chart().body
     }
+  })
+}
+
+test "a rename gets a revision's checks before its own" {
+  with_server(() => {
+    _ = add_night()
+    unseen = "8\u{200b}4"
+    expect post_rename("ann", "X9", 2, "Z", "a/b").status() == 403
+    expect post_rename("rita", "X9", 2, "Z", "a/b").status() == 400
+    expect post_rename("rita", "X9", 2, "a/b", "84").status() == 400
+    expect post_rename("rita", "X9", 0, "Z", "84").status() == 400
+    expect post_rename("rita", "X9", 2, "Z", unseen).status() == 404
+    expect refusal(post_rename("rita", "X1", 2, "Z", unseen)) == "409 stale_revision"
+    expect post_rename("rita", "X1", 1, "Z", unseen).status() == 400
+  })
+}
+
+test "a rename leaves the star's other charts alone" {
+  with_server(() => {
+    _ = add_night()
+    expect post_chart("rita", "X2", "SS Cyg", `{"A":5,"84":6}`).status() == 201
+    other = log_report("ann", fainter_than("A"), chart: "X2")
+    rename("A", "84")
+    expect limit(other) == "5.000"
+  })
+}
+
+test "a new star that takes the old label doesn't take the old star's estimates" {
+  with_server(() => {
+    [e1, _, _] = add_night()
+    rename("A", "84")
+    revise(`{"84":8.4,"A":5,"B":8.9}`)
+    later = log_report("ann", fainter_than("A"))
+    expect magnitude(e1) == "8.600" and limit(later) == "5.000"
+    revise(`{"A":6,"B":8.9}`)
+    expect magnitude(e1) == "null" and limit(later) == "6.000"
+  })
+}
+
+test "when two stars swap labels, earlier estimates and later corrections each keep their own" {
+  with_server(() => {
+    [e1, e2, _] = add_night()
+    for (from, to) in [("A", "spare"), ("B", "A"), ("spare", "B")] { rename(from, to) }
+    mended = post_correction("bob", e2, report_json(between("A", "B", "0.4"))).text_at("id")
+    expect magnitude(e1) == "8.600" and magnitude(mended) == "8.700"
+    revise(`{"A":9,"B":8}`)
+    expect magnitude(e1) == "8.400" and magnitude(mended) == "8.600"
+  })
+}
+
+test "a star that's renamed to a dropped star's label doesn't adopt its orphans" {
+  with_server(() => {
+    [e1, _, e3] = add_night()
+    revise(`{"A":8.4,"B":8.9}`)
+    rename("A", "C")
+    expect night() == "8.625 2 0 1 0"
+
+    // The label brings back the star that had it last.
+    revise(`{"B":8.9}`)
+    revise(`{"B":8.9,"C":8.4}`)
+    expect night() == "8.625 2 0 1 0"
+
+    rename("C", "84")
+    revise(`{"84":8.4,"A":5,"B":8.9}`)
+    expect limit(e3) == "null"
+    revise(`{"84":8.4,"B":8.9,"C":12}`)
+    expect magnitude(e1) == "8.600" and limit(e3) == "12.000"
+  })
+}
+
+test "of two renames at once only one wins, and a report that races with them isn't orphaned" {
+  with_server(() => {
+    _ = add_night()
+    (replies, report, during) = simulate(
+      only: [],
+      () => tasks.all(
+        () => tasks.map_index(2, i => post_rename(["rita", "rex"][i], "X1", 1, "A", "8{i}")),
+        () => post_report("cy", between("A", "B", "0.8"), evening),
+        () => night(),
+      ),
+    )
+
+    expect replies.map(reply => reply.status()).sorted() == [201, 409]
+    expect replies.first_where(reply => reply.status() == 201)?.body == chart().body
+    expect during is "8.625 2 1 0 0" | "8.683 3 1 0 0"
+    expect (report.status(), night()) is (422, "8.625 2 1 0 0") | (201, "8.683 3 1 0 0")
+  })
+}
+
+test "whatever fails, a rename moves the label and its estimates together, and once" {
+  with_server(() => {
+    _ = add_night()
+    reply = simulate(() => send_keyed_rename())
+    if reply.end is :status(201) { expect chart().body == reply.body }
+    expect night() == "8.625 2 1 0 0"
+
+    expect send_keyed_rename().body == chart().body and chart().int_at("revision") == 2
+    expect night() == "8.625 2 1 0 0"
   })
 }

@@ -17,6 +17,8 @@ fn sample_estimate() -> Estimate {
   Estimate { star: "SS Cyg", observer: "ann", logged_at: Moment.epoch(), report, first }
 }
 
+fn a_to_84() -> Rename { Rename { from: "A", to: "84" } }
+
 // X1 has been revised once, and has one estimate.
 fn sample_state() -> State {
   var state = State {}
@@ -51,6 +53,7 @@ test "an observer is refused, even by a route that lets them in" {
   (ann, comparisons) = (saved_state.fake_tx("ann", Moment.epoch()), sample_chart(1).comparisons)
   expect state.add_chart(ann, "X2", "Mira", comparisons) fails error.Error { status: 403, .. }
   expect state.revise_chart(ann, "X1", 2, comparisons) fails error.Error { status: 403, .. }
+  expect state.rename_comparison(ann, "X1", 2, a_to_84()) fails error.Error { status: 403, .. }
   expect state.act_on(ann, "e1", each(:flag, :unflag), "why") fails error.Error { status: 403, .. }
 }
 
@@ -101,6 +104,18 @@ test "a superseded revision never changes" {
   rule = "a superseded revision never changes"
   expect broken_rule("rita", 1, state => state.superseded.remove(("X1", 1))) == rule
   expect broken_rule("rita", 1, state => state.superseded.put(("X1", 1), sample_chart(2))) == rule
+}
+
+test "only a rename changes what a label means" {
+  rule = "only a rename changes what a label means"
+  renamed = Chart { ..sample_chart(3), renamed: a_to_84() }
+  expect broken_rule("ann", 0, state => state.labels.rename("X1", "A", "84")) == rule
+  for (next, to) in [(sample_chart(3), "84"), (renamed, "85")] {
+    expect broken_rule("rita", 1, state => {
+      supersede(edit state, next)
+      state.labels.rename("X1", "A", to)
+    }) == rule
+  }
 }
 
 test "what was logged never changes" {
@@ -284,4 +299,14 @@ test "a chart may keep, drop and restore an older label that a new chart couldn'
   }
 
   expect state.revise_chart(rita, "X1", 2, older) fails error.Error { status: 400, .. }
+}
+
+test "a star with such an older label can be renamed, and renamed back" {
+  var state = State {}
+  (rita, older) = (saved_state.fake_tx("rita", Moment.epoch(), 1), "B\u{200b}")
+  comparisons = Map<Name, Magnitude>.of_pairs([(older, 9)])
+  state.charts.insert("X1", Chart { ..sample_chart(1), comparisons })
+  _ = state.rename_comparison(rita, "X1", 1, Rename { from: older, to: "B" })
+  restored = state.rename_comparison(rita, "X1", 2, Rename { from: "B", to: older })
+  expect restored.comparisons == comparisons
 }
