@@ -3,8 +3,8 @@
 import json
 import server/scenarios { Reply, kill, start }
 import ./scenes {
-  between, client, fainter_than, post_action, post_chart, post_correction, post_revision,
-  report_json, with_server,
+  between, client, fainter_than, post_action, post_chart, post_correction, post_rename,
+  post_revision, report_json, with_server,
 }
 
 // There are three charts, each with up to three comparison stars. Magnitudes and fractions are in
@@ -14,6 +14,7 @@ type Milli = Int where -30_000 <= it <= 40_000
 type Share = Int where 0 <= it <= 1_000
 type Hour = Int where 0 <= it < 60  // since midnight at the start of 2027-02-01
 type Stars = [Milli?; 3]
+type Serials = [Int?; 3]  // Each comparison star gets a serial number, which it keeps.
 type PageSize = Int where 1 <= it <= 3
 
 const star_of_chart: [Str] = ["Mira", "Mira", "Algol"]
@@ -34,6 +35,7 @@ type Step =
   | act(Person, Pick, Verb)
   | correct(Person, Pick, Sighting)
   | revise(OneOfThree, Stars)
+  | rename(OneOfThree, OneOfThree, OneOfThree)
   | crash
 
 // `first` and `current` are a magnitude if the star was seen, and otherwise a limit.
@@ -41,6 +43,7 @@ data Entry {
   id: Text,
   observer: Text,
   sighting: Sighting,
+  made_with: Serials,
   first: Int,
   current: Int?,
   standing: Text = "active",
@@ -49,10 +52,14 @@ data Entry {
   corrected_by: Text? = none,
 }
 
-data Published { chart: Int, revision: Int, stars: Stars }
+data Published { chart: Int, revision: Int, comparisons: Text, renamed: Text = "null" }
+data Dropped { chart: Int, label: Int, serial: Int }
 
 data Model {
   charts: List<Stars> = [],
+  serials: List<Serials> = [],
+  last_serial: Int = 2,
+  dropped: List<Dropped> = [],
   revisions: List<Int> = [],
   history: List<Published> = [],
   entries: List<Entry> = [],
@@ -116,7 +123,8 @@ fn Model.receive(
 
   expect reply.status() == 201
   id = reply.text_at("id")
-  @entries.push(Entry { id, observer, sighting, first, current: first, corrects })
+  made_with = @serials[sighting.chart]
+  @entries.push(Entry { id, observer, sighting, made_with, first, current: first, corrects })
   id
 }
 
@@ -160,11 +168,56 @@ fn Model.correct(edit self, by: Str, pick: Int, sighting: Sighting) {
 
 fn Model.revise(edit self, chart: Int, stars: Stars) {
   expect post_revision("rita", "{chart}", @revisions[chart], stars_json(stars)).status() == 201
+  for label, magnitude in stars {
+    match (@serials[chart][label], magnitude) {
+      (some(serial), none) => {
+        @dropped.push(Dropped { chart, label, serial })
+        @serials[chart][label] = none
+      }
+      (none, some(_)) => @serials[chart][label] = @arrival(chart, label)
+      else => {}
+    }
+  }
+
+  @publish(chart, stars, stars_json(stars), "null")
+}
+
+// The star that a revision adds is the last that was dropped under its label, or else a new one.
+fn Model.arrival(edit self, chart: Int, label: Int) -> Int {
+  if @dropped.find_last_where(star => star.chart == chart and star.label == label) is some(at) {
+    return @dropped.remove(at).serial
+  }
+
+  @last_serial += 1
+  @last_serial
+}
+
+fn Model.rename(edit self, chart: Int, from: Int, to: Int) {
+  var stars = copy @charts[chart]
+  status = if stars[from] is none { 422 } else if stars[to] is not none { 409 } else { 201 }
+  expect post_rename("rita", "{chart}", @revisions[chart], "{from}", "{to}").status() == status
+  if status != 201 { return }
+
+  stars.swap(from, to)
+  @serials[chart].swap(from, to)
+  latest = @history.last_where(published => published.chart == chart) else panic("it was added")
+  comparisons = latest.comparisons.replace("\"{from}\"", "\"{to}\"")
+  @publish(chart, stars, comparisons, "\{\"from\":\"{from}\",\"to\":\"{to}\"}")
+}
+
+fn Model.publish(edit self, chart: Int, stars: Stars, comparisons: Str, renamed: Str) {
   @revisions[chart] += 1
   @charts[chart] = stars
-  @history.push(Published { chart, revision: @revisions[chart], stars })
+  @history.push(Published { chart, revision: @revisions[chart], comparisons, renamed })
+  serials = @serials[chart]
   for edit entry in @entries {
-    if entry.sighting.chart == chart { entry.current = entry.sighting.value_on(stars) }
+    if entry.sighting.chart != chart { continue }
+    var as_reported: Stars = [none; 3]
+    for label, serial in entry.made_with {
+      if serials.find(serial) is some(now) { as_reported[label] = stars[now] }
+    }
+
+    entry.current = entry.sighting.value_on(as_reported)
   }
 }
 
@@ -212,7 +265,8 @@ fn Model.check_history(self) {
   for published in @history {
     shown = client("bo").get("/charts/{published.chart}/revisions/{published.revision}")
     expect shown.int_at("revision") == published.revision
-    expect shown.json_at("comparisons") == stars_json(published.stars)
+    expect shown.json_at("comparisons") == published.comparisons
+    expect shown.json_at("renamed") == published.renamed
   }
 }
 
@@ -267,6 +321,20 @@ fn Model.check_pages(self, from: Int, to: Int, limit: Int) {
   check_list("/my/estimates?{range}", mine, limit)
 }
 
+fn add_charts() -> Model {
+  var model = Model {}
+  for chart, star in star_of_chart {
+    stars: Stars = [-500, 7_250, 9_001 + chart]
+    expect post_chart("rita", "{chart}", star, stars_json(stars)).status() == 201
+    model.charts.push(stars)
+    model.serials.push([0, 1, 2])
+    model.revisions.push(1)
+    model.history.push(Published { chart, revision: 1, comparisons: stars_json(stars) })
+  }
+
+  model
+}
+
 test "the server agrees with the model after any reports, actions, revisions and crashes" (
   opening: Sighting,
   steps: [Step; 40],
@@ -275,15 +343,7 @@ test "the server agrees with the model after any reports, actions, revisions and
   limit: PageSize,
 ) with scenarios {
   with_server(() => {
-    var model = Model {}
-    for chart, star in star_of_chart {
-      stars: Stars = [-500, 7_250, 9_001 + chart]
-      expect post_chart("rita", "{chart}", star, stars_json(stars)).status() == 201
-      model.charts.push(stars)
-      model.revisions.push(1)
-      model.history.push(Published { chart, revision: 1, stars })
-    }
-
+    var model = add_charts()
     model.log("bo", opening)  // so that there's always an estimate to act on
     for step in steps {
       match step {
@@ -291,6 +351,7 @@ test "the server agrees with the model after any reports, actions, revisions and
         :act(by, pick, verb) => model.act(by.name, pick, verb)
         :correct(by, pick, sighting) => model.correct(by.name, pick, sighting)
         :revise(chart, stars) => model.revise(chart, stars)
+        :rename(chart, label, new_label) => model.rename(chart, label, new_label)
         :crash => {
           kill()
           start([])
@@ -303,5 +364,30 @@ test "the server agrees with the model after any reports, actions, revisions and
     for star in ["Mira", "Algol"] { model.check_nights(star) }
     model.check_pages(0, 2, limit)
     model.check_pages(from, to, limit)
+  })
+}
+
+// The test above seldom gives a label to a second star. In this one, each step takes one chart's
+// label and drops it, adds it or renames it, and then logs a report.
+test "the server agrees with the model as labels pass from star to star" (
+  steps: [(OneOfThree, OneOfThree, Sighting); 30],
+) with scenarios {
+  with_server(() => {
+    var model = add_charts()
+    for step, (label, other, sighting) in steps {
+      var stars = copy model.charts[0]
+      if stars[label] is not none and stars[other] is none {
+        model.rename(0, label, other)
+      } else {
+        stars[label] = if stars[label] is none { step * 1_000 } else { none }
+        model.revise(0, stars)
+      }
+
+      model.log("bo", Sighting { ..sighting, chart: 0 })
+      model.check_nights("Mira")
+    }
+
+    model.check_estimates()
+    model.check_history()
   })
 }
