@@ -39,7 +39,7 @@ fn view(name: Str, chart: Chart) -> ChartView {
     and result.published_at == chart.published_at
     and result.renamed == chart.renamed
 
-  Chart { star, revision, comparisons, reviewer, published_at, renamed } = chart
+  Chart { star, revision, comparisons, reviewer, published_at, renamed, has_renames: _ } = chart
   ChartView { name, star, revision, comparisons, reviewer, published_at, renamed }
 }
 

@@ -37,6 +37,7 @@ pub data Chart {
   reviewer: Text,
   published_at: Moment,
   renamed: Rename? = none,
+  has_renames: Bool = false,  // whether this revision or any before it was a rename
 }
 
 pub data ChartIndexes { star: store.Index<Text> }

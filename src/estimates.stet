@@ -18,7 +18,7 @@ pub data Report is Json { chart: Name, observed_at: ObservedAt, reading: Reading
 // What a report comes to on one revision of its chart.
 pub data Computed { revision: Revision, brightness: Brightness }
 
-// This goes by the labels alone, so it only suits the revision that a report is logged on.
+// This goes by the labels alone, so it's wrong if a star was renamed after the report was logged.
 pub fn Report.computed_on(self, chart: Chart) -> Computed {
   Computed { revision: chart.revision, brightness: @reading.brightness(chart.comparisons) }
 }
@@ -41,13 +41,18 @@ pub data Estimate {
   corrected_by: Text? = none,
 
   // The stars that the report's labels meant when it was logged. To save memory, this leaves out a
-  // label that meant its first holder, as they all do on a chart that has had no rename.
-  identities: Map<Name, Identity> = Map(),
+  // label that meant its first holder, as they all do on a chart that has had no rename. It isn't a
+  // Map, since even an empty one doubles the memory that the store takes for a row.
+  identities: List<(Text, Identity)> = [],
 }
 
 // The comparison star that one of the report's labels meant.
-pub fn Estimate.identity_of(self, label: Name) -> Identity {
-  @identities.get(label) else first_holder(label)
+pub fn Estimate.identity_of(self, label: Str) -> Identity {
+  for (its_label, identity) in @identities {
+    if its_label == label { return identity }
+  }
+
+  first_holder(label)
 }
 
 // Whether that's the last action in its history, and it stands as that action leaves it.

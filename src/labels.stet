@@ -7,14 +7,13 @@
 import server/store
 import ./charts { Comparisons }
 import ./magnitudes { Magnitude }
-import ./names { Name }
 
 // One comparison star of a chart, whatever it's called. `number` counts, from 0, the stars that
 // came onto the chart under that label.
-pub data Identity { first_label: Name, number: Int }
+pub data Identity { first_label: Text, number: Int }
 
 // Where a star is: its label, and the star behind it in that label's line.
-pub data Place { label: Name, next: Identity }
+pub data Place { label: Text, next: Identity }
 
 pub type Labels {
   // By the chart's name and the label.
@@ -29,9 +28,9 @@ pub Labels is store.Tables
 pub fn Labels.new() -> Labels { Labels {} }
 
 // The star that a label means until a rename takes or frees that label.
-pub fn first_holder(label: Name) -> Identity { Identity { first_label: label, number: 0 } }
+pub fn first_holder(label: Str) -> Identity { Identity { first_label: label, number: 0 } }
 
-pub fn Labels.holder(self, chart: Str, label: Name) -> Identity {
+pub fn Labels.holder(self, chart: Str, label: Str) -> Identity {
   @holders.get((chart, label)) else first_holder(label)
 }
 
@@ -47,7 +46,7 @@ pub fn Labels.magnitude_of(self, chart: Str, latest: Comparisons, star: Identity
   if @holder(chart, label) == star { latest.get(label) } else { none }
 }
 
-pub fn Labels.rename(edit self, chart: Str, from: Name, to: Name) {
+pub fn Labels.rename(edit self, chart: Str, from: Str, to: Str) {
   require from != to
 
   star = @holder(chart, from)

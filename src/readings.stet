@@ -46,7 +46,7 @@ pub fn Reading.brightness(self, comparisons: Comparisons) -> Brightness {
 }
 
 // `magnitude_of` is given each of the reading's labels, and returns none for a missing star.
-pub fn Reading.brightness_by(self, magnitude_of: fn(Name) -> Magnitude?) -> Brightness {
+pub fn Reading.brightness_by(self, magnitude_of: fn(Str) -> Magnitude?) -> Brightness {
   match self {
     :between(seen) => {
       from = magnitude_of(seen.from) else return :orphaned

@@ -371,6 +371,7 @@ fn State.publish_after(
     reviewer: tx.user_id,
     published_at: tx.now,
     renamed,
+    has_renames: latest.has_renames or renamed is not none,
   }
 
   @superseded.insert((name, latest.revision), latest)
@@ -495,11 +496,11 @@ pub fn State.log_estimate(
   estimate
 }
 
-fn State.identities_for(self, report: Report) -> Map<Name, Identity> {
-  var identities = Map<Name, Identity>()
+fn State.identities_for(self, report: Report) -> List<(Text, Identity)> {
+  var identities = List<(Text, Identity)>()
   for label in report.reading.labels() {
     holder = @labels.holder(report.chart, label)
-    if holder != first_holder(label) { identities[label] = holder }
+    if holder != first_holder(label) { identities.push((label, holder)) }
   }
 
   identities
@@ -513,6 +514,9 @@ pub fn State.current(self, estimate: Estimate) -> Computed {
 
   report = estimate.report
   @charts.read(report.chart, chart => {
+    // Until a chart's first rename, its labels mean what they always did, which is quicker.
+    if not chart.has_renames { return report.computed_on(chart) }
+
     brightness = report.reading.brightness_by(label => {
       @labels.magnitude_of(report.chart, chart.comparisons, estimate.identity_of(label))
     })
@@ -522,8 +526,9 @@ pub fn State.current(self, estimate: Estimate) -> Computed {
 }
 
 // The magnitude that the star behind one of the estimate's labels has now.
-spec fn State.latest_magnitude(self, estimate: Estimate, label: Name) -> Magnitude? {
+spec fn State.latest_magnitude(self, estimate: Estimate, label: Str) -> Magnitude? {
   chart = try @charts.row(estimate.report.chart)
+  if not chart.has_renames { return chart.comparisons.get(label) }
   @labels.magnitude_of(estimate.report.chart, chart.comparisons, estimate.identity_of(label))
 }
 

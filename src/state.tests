@@ -248,7 +248,7 @@ test "an estimate's first result is from its chart" {
 
 test "an estimate is of the stars that had its labels" {
   var estimate = sample_estimate()
-  estimate.identities["B"] = first_holder("A")
+  estimate.identities.push(("B", first_holder("A")))
   expect broken_rule("ann", 0, state => state.estimates.insert("e2", estimate))
     == "an estimate is of the stars that had its labels"
 }

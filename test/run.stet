@@ -1,5 +1,5 @@
-// Tries the built server on real sockets and files, with the largest chart, one crowded night and
-// the longest history.
+// Tries the built server on real sockets and files, with the largest chart, one crowded night, the
+// longest history and a rename of every comparison star.
 //
 // It runs in an empty folder, with the program's path in PROGRAM, a free port in PORT, and its
 // address in URL. Set ESTIMATES to log more, up to 999999, which with one correction is a whole
@@ -21,6 +21,7 @@ data Nights is Json { nights: List<Night> }
 
 data NewChart is Json { name: Text, star: Text, comparisons: Map<Text, Magnitude> }
 data NewRevision is Json { based_on: Int, comparisons: Map<Text, Magnitude> }
+data NewLabel is Json { based_on: Int, from: Text, to: Text }
 data Reading is Json { kind: Text, from: Text, to: Text, fraction: Magnitude }
 data Report is Json { chart: Text, observed_at: Text, reading: Reading }
 data Grounds is Json { reason: Text }
@@ -75,6 +76,15 @@ fn give_longest_history(api: web.Client, id: Str) {
   _ = api.post_json<Logged>("/estimates/{id}/correct", json.encode(correction))
 }
 
+// Each star takes the label that the next one has just given up.
+fn rename_every_star(api: web.Client, latest: Int) {
+  var based_on = latest
+  for number in reverse 0..500 {
+    new = NewLabel { based_on, from: longest_label(number), to: longest_label(number + 1) }
+    based_on = api.post_json<Published>("/charts/X1/rename", json.encode(new)).revision
+  }
+}
+
 fn check_night(api: web.Client, average: Magnitude, measured: Int, excluded: Int) {
   began = Clock.monotonic()
   nights = api.get_json<Nights>("/stars/Mira/nights").nights
@@ -100,7 +110,8 @@ fn main() {
   give_longest_history(api, mistakes[0].id)
 
   revision = NewRevision { based_on: 1, comparisons: largest_chart(39.999) }
-  _ = api.post_json<Published>("/charts/X1/revisions", json.encode(revision))
+  revised = api.post_json<Published>("/charts/X1/revisions", json.encode(revision))
+  rename_every_star(api, revised.revision)
 
   // All of that is really on the disk.
   _ = exec.stop(server, :kill, 0s)
