@@ -17,9 +17,16 @@ pub type Revision = Int where it >= 1
 // A change to one comparison star's label.
 pub data Rename is Json { from: Name, to: Name }
 
+pub spec fn Rename.turns(self, before: Comparisons, after: Comparisons) -> Bool {
+  after.get(@to) == before.get(@from) and not after.has(@from) and every label: Text {
+    if label != @from and label != @to { after.get(label) == before.get(label) }
+  }
+}
+
 // The star keeps its place in the chart's order.
 pub fn Rename.applied_to(self, comparisons: Comparisons) -> Comparisons {
   require comparisons.has(@from) and not comparisons.has(@to)
+  claim @turns(comparisons, result)
 
   var renamed = Map<Name, Magnitude>()
   for label, magnitude in comparisons {

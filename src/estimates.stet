@@ -3,7 +3,7 @@ import json { Json }
 import time { Date }
 import server/store
 import ./charts { Chart, Revision }
-import ./labels { Identity, first_holder }
+import ./labels { Identity, Labels, first_holder }
 import ./names { Name }
 import ./nights
 import ./readings { Brightness, Reading }
@@ -53,6 +53,11 @@ pub fn Estimate.identity_of(self, label: Str) -> Identity {
   }
 
   first_holder(label)
+}
+
+// Whether each of the report's labels means the same star now, as it does when it's logged.
+pub fn Estimate.is_of_holders(self, labels: Labels) -> Bool {
+  @report.reading.labels().all(label => @identity_of(label) == labels.holder(@report.chart, label))
 }
 
 // Whether that's the last action in its history, and it stands as that action leaves it.

@@ -10,7 +10,7 @@ import ./magnitudes { Magnitude }
 
 // One comparison star of a chart, whatever it's called. `number` counts, from 0, the stars that
 // came onto the chart under that label.
-pub data Identity { first_label: Text, number: Int }
+pub data Identity { first_label: Text, number: Int } where number >= 0
 
 // Where a star is: its label, and the star behind it in that label's line.
 pub data Place { label: Text, next: Identity }
@@ -42,16 +42,111 @@ fn Labels.place(self, chart: Str, star: Identity) -> Place {
 // `latest` is the chart's latest revision. The result is none if that has dropped the star, even if
 // another star has its label.
 pub fn Labels.magnitude_of(self, chart: Str, latest: Comparisons, star: Identity) -> Magnitude? {
+  claim result == @magnitude_on(chart, latest, star)
+
   label = @place(chart, star).label
   if @holder(chart, label) == star { latest.get(label) } else { none }
 }
 
 pub fn Labels.rename(edit self, chart: Str, from: Str, to: Str) {
   require from != to
+  claim if (old self).is_valid() { @is_valid() }
+
+  // The star takes the new label, and no other star moves.
+  spec moved = (old @holder(chart, from))
+  claim @holder(chart, to) == moved
+  claim every name: Text {
+    every other: Identity {
+      @label_of(name, other)
+        == if name == chart and other == moved { to } else { (old self).label_of(name, other) }
+    }
+  }
 
   star = @holder(chart, from)
   @holders.put((chart, from), @place(chart, star).next)
   place = Place { label: to, next: @holder(chart, to) }
   @places.put((chart, star.first_label, star.number), place)
   @holders.put((chart, to), star)
+}
+
+pub spec fn Labels.label_of(self, chart: Str, star: Identity) -> Str {
+  if @places.row((chart, star.first_label, star.number)) is some(place) {
+    place.label
+  } else {
+    star.first_label
+  }
+}
+
+pub spec fn Labels.means(self, chart: Str, label: Str, star: Identity) -> Bool {
+  if @holders.row((chart, label)) is some(holder) {
+    holder == star
+  } else {
+    star.first_label == label and star.number == 0
+  }
+}
+
+pub spec fn Labels.magnitude_on(
+  self,
+  chart: Str,
+  latest: Comparisons,
+  star: Identity,
+) -> Magnitude? {
+  label = @label_of(chart, star)
+  if @means(chart, label, star) { latest.get(label) } else { none }
+}
+
+spec fn Labels.is_next(self, chart: Str, star: Identity, next: Identity) -> Bool {
+  if @places.row((chart, star.first_label, star.number)) is some(place) {
+    place.next == next
+  } else {
+    next.first_label == star.first_label and next.number == star.number + 1
+  }
+}
+
+// Each line has only stars with its label, and none of them twice.
+pub spec fn Labels.is_valid(self) -> Bool {
+  @has_right_holders() and @has_right_lines() and @has_no_star_twice()
+}
+
+spec fn Labels.has_right_holders(self) -> Bool {
+  every chart: Text {
+    every label: Text {
+      every star: Identity {
+        if @means(chart, label, star) { @label_of(chart, star) == label }
+      }
+    }
+  }
+}
+
+spec fn Labels.has_right_lines(self) -> Bool {
+  every chart: Text {
+    every star: Identity {
+      every next: Identity {
+        if @is_next(chart, star, next) {
+          @label_of(chart, next) == @label_of(chart, star)
+            and not @means(chart, @label_of(chart, star), next)
+        }
+      }
+    }
+  }
+}
+
+spec fn Labels.has_no_star_twice(self) -> Bool {
+  every chart: Text {
+    every star: Identity {
+      every other: Identity {
+        every next: Identity {
+          if @is_next(chart, star, next) and @is_next(chart, other, next) { star == other }
+        }
+      }
+    }
+  }
+}
+
+// No star of that chart has moved, so each label means its first holder.
+pub spec fn Labels.is_untouched(self, chart: Str) -> Bool {
+  every label: Text {
+    @holders.row((chart, label)) is none
+      and every number: Int { @places.row((chart, label, number)) is none }
+  }
 }

@@ -128,9 +128,7 @@ pub State is saved_state.Stored {
     has_its_stars = estimates.all_changes(before.estimates, (_, old_estimate, new_estimate) => {
       if old_estimate is not none { return true }  // Its stars may have been renamed since.
       estimate = new_estimate else return true
-      estimate.report.reading.labels().all(label => {
-        estimate.identity_of(label) == labels.holder(estimate.report.chart, label)
-      })
+      estimate.is_of_holders(labels)
     })
 
     kept_its_stars = tx.keeps_rule("an estimate is of the stars that had its labels", has_its_stars)
@@ -215,7 +213,11 @@ fn new_rename(before: State, after: State, name: Str) -> Rename? {
 // What's true of all of the rows together. It's proved of a new store and kept by every change, and
 // nothing checks it as the server runs.
 pub spec fn State.is_valid(self) -> Bool {
-  @has_whole_history() and @has_each_estimates_chart() and @has_whole_corrections()
+  @has_whole_history()
+    and @has_each_estimates_chart()
+    and @has_whole_corrections()
+    and @labels.is_valid()
+    and @has_plain_labels_until_renamed()
 }
 
 // The superseded revisions are just those before the latest, each under its own number.
@@ -258,6 +260,18 @@ spec fn State.has_whole_corrections(self) -> Bool {
         })
     }
   }
+}
+
+// This is why `current` may go by the labels alone on a chart that has had no rename.
+spec fn State.has_plain_labels_until_renamed(self) -> Bool {
+  (every name: Text {
+    @charts.row(name)?.has_renames == true or @labels.is_untouched(name)
+  })
+    and every id: Text {
+      if @estimates.row(id) is some(estimate) {
+        @charts.row(estimate.report.chart)?.has_renames == true or estimate.identities.is_empty()
+      }
+    }
 }
 
 pub proof fn new_state_is_valid() { claim State {}.is_valid() }
@@ -333,6 +347,43 @@ pub fn State.rename_comparison(
   based_on: Int,
   rename: Rename,
 ) -> Chart {
+  claim succeeds
+    == (tx.role >= access.reviewer_role
+      and (old @charts).row(name) is some(was)
+      and was.revision == based_on
+      and was.comparisons.has(rename.from)
+      and not was.comparisons.has(rename.to)
+      and (names.is_visible(rename.to) or (old self).is_on_some_revision(name, rename.to)))
+
+  claim if fails { identical(self, old self) }
+  claim identical(@estimates, old @estimates)
+  claim if succeeds {
+    @charts.row(name) == result
+      and result.renamed == rename
+      and (old @charts).row(name) is some(was)
+      and rename.turns(was.comparisons, result.comparisons)
+  }
+
+  // Nobody's result moves, on any chart, and no orphan is given another star's magnitude.
+  claim if (old self).is_valid() {
+    every id: Text {
+      if @estimates.row(id) is some(estimate) {
+        @latest_brightness(estimate) == (old self).latest_brightness(estimate)
+      }
+    }
+  }
+
+  // Until the next rename, the star has whatever a revision gives its new label, or lacks it.
+  claim if succeeds {
+    every star: Identity {
+      every later: Comparisons {
+        if (old @labels).means(name, rename.from, star) {
+          @labels.magnitude_on(name, later, star) == later.get(rename.to)
+        }
+      }
+    }
+  }
+
   latest = @chart_to_revise(tx, name, based_on)
   if not @may_use_label(name, rename.to) { fail invisible_label() }
   if not latest.comparisons.has(rename.from) { fail unknown_comparison() }
@@ -341,7 +392,27 @@ pub fn State.rename_comparison(
   }
 
   @labels.rename(name, rename.from, rename.to)
-  @publish_after(tx, name, latest, rename.applied_to(latest.comparisons), rename)
+  chart = @publish_after(tx, name, latest, rename.applied_to(latest.comparisons), rename)
+
+  // Each star has the magnitude that it had, or still lacks one.
+  prove if (old @labels).is_valid() {
+    every star: Identity {
+      @labels.magnitude_on(name, chart.comparisons, star)
+        == (old @labels).magnitude_on(name, latest.comparisons, star)
+    }
+  }
+
+  prove if (old self).is_valid() {
+    every id: Text {
+      every label: Text {
+        if @estimates.row(id) is some(estimate) {
+          @latest_magnitude(estimate, label) == (old self).latest_magnitude(estimate, label)
+        }
+      }
+    }
+  }
+
+  chart
 }
 
 // Fails unless the caller may publish the revision after `based_on`.
@@ -466,6 +537,12 @@ pub fn State.log_estimate(
 ) -> Estimate {
   claim if succeeds { @estimates.row(id) == result and result.report == report }
   claim if succeeds { result.logged_at == tx.now }
+  claim if succeeds { result.is_of_holders(@labels) }
+  claim if succeeds and @labels.is_untouched(report.chart) { result.identities.is_empty() }
+  claim if succeeds and (old self).is_valid() {
+    @latest_brightness(result) == result.first.brightness
+  }
+
   claim succeeds == (old self).accepts(tx, report, quota)
 
   if report.observed_at > tx.now + clock_allowance {
@@ -529,7 +606,7 @@ pub fn State.current(self, estimate: Estimate) -> Computed {
 spec fn State.latest_magnitude(self, estimate: Estimate, label: Str) -> Magnitude? {
   chart = try @charts.row(estimate.report.chart)
   if not chart.has_renames { return chart.comparisons.get(label) }
-  @labels.magnitude_of(estimate.report.chart, chart.comparisons, estimate.identity_of(label))
+  @labels.magnitude_on(estimate.report.chart, chart.comparisons, estimate.identity_of(label))
 }
 
 pub spec fn State.latest_brightness(self, estimate: Estimate) -> Brightness {
@@ -650,6 +727,9 @@ pub fn State.correct(
   claim if succeeds {
     @estimates.row(id) is some(earlier) and earlier.ends_with(:correct, reason)
   }
+
+  claim if succeeds { result.is_of_holders(@labels) }
+  claim if (old self).is_valid() { @is_valid() }
 
   var mistaken = @estimate_to_act_on(tx, id, :correct)
   replacement = @log_estimate(tx, new_id, report, quota, corrects: id)
