@@ -300,6 +300,7 @@ pub fn State.add_chart(
   claim succeeds == (tx.role >= access.reviewer_role and (old @charts).row(name) is none)
   claim if succeeds { @charts.row(name) == result }
   claim if succeeds { result.star == star and result.comparisons == comparisons }
+  claim if succeeds { result.renamed is none }
 
   check_is_reviewer(tx)
   if @charts.has(name) {
