@@ -3,7 +3,8 @@
 An HTTP service where observers log a variable star's brightness against two comparison stars on a
 chart, and read nightly averages. When a reviewer revises a chart, its estimates and their averages
 follow at once, while each original report and its first magnitude stay as they were. Observers can
-withdraw or correct their mistakes, and reviewers can flag doubtful reports.
+withdraw or correct their mistakes, and reviewers can flag doubtful reports and rename comparison
+stars.
 
 ## Running it
 Build it with `stet build`. List the users in tokens.txt, each with a name, a role (0 for an
@@ -40,6 +41,7 @@ The estimate was first 8.300, and the last reply is:
 |-|-|-|
 | `POST /charts` | Reviewers | Publishes revision 1 of a chart |
 | `POST /charts/:name/revisions` | Reviewers | Replaces all of its comparison stars. `based_on` has to be its latest revision, or the reply is 409 |
+| `POST /charts/:name/rename` | Reviewers | Publishes its next revision with one label changed, as in `{"based_on": 1, "from": "A", "to": "84"}` |
 | `GET /charts`, `GET /charts/:name` | Signed in | The latest revision of every chart, or of one |
 | `GET /charts/:name/revisions/:revision` | Signed in | Any revision |
 | `POST /estimates` | Signed in | Logs a report. `fraction` runs from 0 at `from` to 1 at `to` |
@@ -57,7 +59,11 @@ The estimate was first 8.300, and the last reply is:
   a `fainter_than`, or `orphaned` with neither.
 - **A night** runs from noon UTC until the next noon, and is named by the date on which it begins.
 - **If a revision drops a comparison star,** the estimates that used it are orphaned and leave the
-  averages. They return if a later revision has that label again.
+  averages. They return if a later revision adds the label that it last had.
+- **A renamed star keeps its estimates,** which follow its later magnitudes and renames. New reports
+  use the new label. After a revision's checks, a `from` that isn't on the latest revision gets 422
+  `unknown_comparison`, and a `to` that is on it gets 409 `label_in_use`. Every revision shows
+  `renamed`, which has that `from` and `to`, or is null if it wasn't a rename.
 - **An action** takes a `reason` of 1 to 200 bytes with no control characters, as in
   `{"reason": "wrong labels"}`, and adds its `action`, `by`, `at` and `reason` to the `history`. The
   wrong caller gets 403, and the wrong standing 409 `wrong_standing`. The reply is 200 with the
@@ -81,10 +87,12 @@ NOTES.md has the smaller rules, and the open questions.
 - Once its tenth flag is lifted, an estimate can't be flagged again, so reviewers should leave that
   flag on while they're in doubt.
 - A chart keeps its name and star. Observers can correct their reports onto another chart.
-- Reports name no revision. A label always means the same comparison star, so reviewers must give a
-  different star a new label.
-- Estimates that were saved before standings existed open as `active`. A build from before then
-  refuses data that uses them, so take a backup before you upgrade.
+- Reports name no revision, so their labels are read on the latest one. If a renamed star's old label
+  goes to another star, a report from an old copy of the chart is taken to mean that other star.
+- Only a rename changes which star a label means. A revision that keeps or restores a label means the
+  same star, so reviewers must give a different star a new label.
+- Estimates that were saved before standings existed open as `active`. A build from before standings
+  or renames refuses data that uses them, so take a backup before you upgrade.
 
 ## What's proved, and what's tested
 Proved for every route that saves, including any that's added later. Each is also checked on every
@@ -100,6 +108,8 @@ change as the server runs:
 - Only a reviewer changes a chart. It starts at revision 1 and goes up by one, and each revision says
   who published it and when. The one that's replaced is kept unchanged, and nothing else enters the
   history.
+- Which star a label means changes only when a rename of that label, or to it, is published. A new
+  estimate is of the stars that have its labels at that moment.
 
 Proved of the arithmetic:
 - A magnitude is the exact interpolation, to the nearest thousandth, and lies between its two
@@ -121,6 +131,13 @@ Proved of today's routes:
 - A reviewer's new chart is accepted just if its name is free. A revision with valid labels is
   accepted just if a reviewer bases it on the latest one, and each label is visible or one that the
   chart has had. Each is saved as it was received.
+- A rename with valid labels is accepted just if a reviewer bases it on the latest revision, that has
+  `from` and not `to`, and `to` is visible or a label that the chart has had. Its revision has the same
+  magnitudes with that one label changed, and only such a revision has `renamed`. A refused rename
+  changes nothing.
+- A rename changes no estimate's current magnitude or limit, on any chart, and every orphan stays one.
+  Until the chart's next rename, the star has whatever magnitude a revision gives its new label, and
+  has none if a revision lacks it. A new estimate's current result is its first one.
 - A report is accepted just if it fits its chart, is within the quota of a million and is at most
   five minutes ahead of the clock, and it's saved as it was received.
 - An action is accepted just if the caller and the standing are those in the table of routes, and it
@@ -137,6 +154,8 @@ Where the proofs stop:
 - They're about calls that return, and don't rule out a panic or a limit on memory or time.
 - Finding every revision rests on a chart's history having no gaps. That's proved of a new store and
   of every change to it, but nothing checks it in data that was saved by an earlier build.
+- A rename's leaving results alone, and a new estimate's two results agreeing, rest on the record of
+  labels being consistent. That's proved in the same way, and isn't checked as the server runs.
 - Two pages are proved to meet if the data is the same for both. A night that's first observed
   between two requests is missed if it's before the cursor.
 
@@ -145,14 +164,17 @@ Only tested:
 - Which status a refusal gets, and the order of the checks.
 - Which estimates or charts are on which page of their lists, and reading a chart's latest revision.
 - That a write's reply shows what it saved.
+- Which dropped star a label brings back after later renames, and that a renamed star keeps its place
+  in the chart's order.
 - That the memory for an average doesn't grow with its night.
 - That races, crashes and disk faults lose no acknowledged write.
 
 The whole server is also compared with a plain model, on generated reports, actions, revisions,
-crashes and pages. The quota is tested with a limit of 2, and not at its real size.
+renames, crashes and pages. The quota is tested with a limit of 2, and not at its real size.
 
-On four cores, a million estimates with the longest labels took 360 MB of memory, and 740 MB once all
-were withdrawn with the longest reason. Averaging them all in one night took 1.5 s, and no memory to
-speak of. A page for one `standing` may have to read all of its list's excluded estimates, which took
-2 s for a million. A report that's sent with an idempotency key takes about 1 KB more for a day, so
-one observer's whole quota can take over 1 GB.
+On four cores, a million estimates with the longest labels took 390 MB of memory, or 690 MB if they
+were logged after both of their stars were renamed. Withdrawing them all with the longest reason added
+380 MB. Averaging them all in one night took 1.5 s, or 2.2 s on a chart that has had a rename, and no
+memory to speak of. A page for one `standing` may have to read all of its list's excluded estimates,
+which took 2 s for a million. A report that's sent with an idempotency key takes about 1 KB more for a
+day, so one observer's whole quota can take over 1 GB.
