@@ -856,7 +856,6 @@ pub fn State.summary_of(self, star: Str, night: Date) -> Summary {
     }
 
     prove brightness == brightnesses[done]
-    prove brightnesses[..done + 1] == brightnesses[..done] + [brightness]
     tally.add(brightness)
     spec done += 1
   }
