@@ -97,72 +97,74 @@ NOTES.md has the smaller rules, and the open questions.
 ## What's proved, and what's tested
 Proved for every route that saves, including any that's added later. Each is also checked on every
 change as the server runs:
-- No route removes a saved estimate, or changes anything but its standing, history and `corrected_by`.
-  A new one is active, names the user who logged it, and has a first result that's computed from its
-  chart as it then stood.
+- A saved estimate is never removed, and only its standing, history and `corrected_by` can change.
+- A new estimate is active, and names the user who logged it. It uses the comparison stars that have
+  its labels at that moment, and its first result comes from the chart as it then stands.
 - Only its observer withdraws or corrects an estimate, and then it never changes again. Only a
   reviewer flags or unflags one. Each change adds one entry to its history, which says who made it
   and when, and leaves the earlier entries alone.
 - An estimate becomes corrected in the same change that logs its replacement, and the two name each
   other. So it has at most one replacement, and the two never both count.
 - Only a reviewer changes a chart. It starts at revision 1 and goes up by one, and each revision says
-  who published it and when. The one that's replaced is kept unchanged, and nothing else enters the
-  history.
-- Which star a label means changes only when a rename of that label, or to it, is published. A new
-  estimate is of the stars that have its labels at that moment.
+  who published it and when. Its earlier revisions are kept just as they were published.
+- A label goes on meaning the same comparison star until a reviewer renames a star from it or to it.
 
 Proved of the arithmetic:
 - A magnitude is the exact interpolation, to the nearest thousandth, and lies between its two
   comparison stars. A fainter-than report never gets one, nor does an estimate that lacks a star.
-- Every observation's time is in exactly one night, and a range that's left open takes in that night.
+- Every observation is in exactly one night.
 - An average is the mean of its magnitudes, to the nearest thousandth, and lies among them. Limits
   and excluded estimates don't move it, and a night has none unless an active estimate saw the star.
 - Each of a night's estimates is in exactly one of its four counts.
 
 Proved of today's routes:
-- A night's average and counts take each of the star's estimates in that night once, on the latest
-  revision of its chart, and take nothing else. One that isn't active is only counted as excluded.
+- A night's average and counts use each of the star's estimates in that night once, on the latest
+  revision of its chart, and no others. One that isn't active is only counted as excluded.
 - A page of nights has just the observed nights that were asked for, in order, up to its `next`. The
   following page begins there, so no night is skipped or listed twice.
-- An estimate that's shown has its saved report, observer, first result, standing, links and history,
-  and a current result from its chart's latest revision. Any saved estimate is found by its id. A list
-  that's asked for one standing shows no other.
+- An estimate is shown as it's saved, with a current result from its chart's latest revision. Any
+  saved estimate is found by its id. A list that's asked for one standing shows no other.
 - Every revision of a chart can be read, and is the one that was asked for.
-- A reviewer's new chart is accepted just if its name is free. A revision with valid labels is
-  accepted just if a reviewer bases it on the latest one, and each label is visible or one that the
-  chart has had. Each is saved as it was received.
-- A rename with valid labels is accepted just if a reviewer bases it on the latest revision, that has
-  `from` and not `to`, and `to` is visible or a label that the chart has had. Its revision has the same
-  magnitudes with that one label changed, and only such a revision has `renamed`. A refused rename
-  changes nothing.
-- A rename changes no estimate's current magnitude or limit, on any chart, and every orphan stays one.
-  Until the chart's next rename, the star has whatever magnitude a revision gives its new label, and
-  has none if a revision lacks it. A new estimate's current result is its first one.
-- A report is accepted just if it fits its chart, is within the quota of a million and is at most
-  five minutes ahead of the clock, and it's saved as it was received.
-- An action is accepted just if the caller and the standing are those in the table of routes, and it
-  isn't an eleventh flag. A correction's report also has to be one that would be accepted as new. The
-  action is saved with its reason, and a refusal changes nothing.
+- A reviewer's new chart is accepted exactly when its name is free. Their revision is accepted exactly
+  when it's based on the latest one, and each label passes the rule for new names or has been on the
+  chart before. Both are saved as they were sent.
+- A rename is accepted exactly when it meets the same conditions, and the latest revision has `from`
+  but not `to`. It changes that one label and no magnitude, and only a rename's revision has `renamed`.
+  A refused rename changes nothing.
+- A rename changes no estimate's current magnitude or limit, and brings back no orphaned estimate.
+- A renamed star's estimates follow the magnitude that later revisions give its new label, and are
+  orphaned while that label is missing. That's proved up to the chart's next rename of any star, and
+  only tested after it.
+- A report is accepted exactly when its comparison stars are on the chart's latest revision, it's within
+  the quota of a million and it's at most five minutes ahead of the clock. It's saved as it was sent,
+  and its current result starts out the same as its first.
+- An action is accepted exactly when the caller and the standing are those in the table of routes, and
+  it isn't an eleventh flag. A correction's report also has to be one that would be accepted as new. A
+  refused action changes nothing.
+- An action is saved with the reason that was sent. For a correction, it's only tested that the reason
+  and the report that are saved are the ones in the request.
 - Every route but the health check asks for a token.
-- No route asks the store for a whole range of rows as a list, apart from one lookup of a single id.
+- No route loads all of a star's or an observer's estimates into memory at once. That's proved only in
+  part, by ruling out the store's usual calls for doing so.
 
 Where the proofs stop:
 - They take the store and HTTP libraries at their word, such as who a token belongs to.
-- They begin with a request that has been read, and end before the reply is written as JSON.
-- What's accepted or found is proved of the function that a handler calls. That the handler adds no
-  refusal of its own is only tested.
-- They're about calls that return, and don't rule out a panic or a limit on memory or time.
-- Finding every revision rests on a chart's history having no gaps. That's proved of a new store and
-  of every change to it, but nothing checks it in data that was saved by an earlier build.
-- A rename's leaving results alone, and a new estimate's two results agreeing, rest on the record of
-  labels being consistent. That's proved in the same way, and isn't checked as the server runs.
-- Two pages are proved to meet if the data is the same for both. A night that's first observed
-  between two requests is missed if it's before the cursor.
+- They begin with a well-formed request that has been read, and end before the reply is written as JSON.
+- What's accepted or found is proved of the logbook's rules. That a route adds no refusal of its own
+  is only tested.
+- A valid request can still fail, through a panic, a full disk, or one of the server's limits on
+  memory, time and idempotency keys.
+- Finding every revision, following renamed stars, and a new estimate's two results agreeing all rely
+  on the saved data being consistent. That's proved of a new logbook and of every change to it, but
+  nothing checks it in data that was saved by an earlier build.
+- Pages of nights are proved to skip nothing only if the data doesn't change between them. A night
+  that's first observed between two requests is missed if it's before the cursor.
 
 Only tested:
 - Sign-in, the JSON of requests and replies, the rules for names and reasons, and idempotency keys.
 - Which status a refusal gets, and the order of the checks.
 - Which estimates or charts are on which page of their lists, and reading a chart's latest revision.
+- That a list with no `from` or `to` covers every night.
 - That a write's reply shows what it saved.
 - Which dropped star a label brings back after later renames, and that a renamed star keeps its place
   in the chart's order.
@@ -177,4 +179,4 @@ were logged after both of their stars were renamed. Withdrawing them all with th
 380 MB. Averaging them all in one night took 1.5 s, or 2.2 s on a chart that has had a rename, and no
 memory to speak of. A page for one `standing` may have to read all of its list's excluded estimates,
 which took 2 s for a million. A report that's sent with an idempotency key takes about 1 KB more for a
-day, so one observer's whole quota can take over 1 GB.
+day. Each user may use 100,000 keys in a day, and a write with a further key gets 429.
