@@ -57,3 +57,44 @@ and an estimate from A to B at 0.4 (8.600).
    the next report with a key got 429 `too_many`. It would stop a large import that retries safely.
 6. **Should a cursor from another star's list be refused?** It can give 200 with no estimates and a null
    `next`, for a star that has some.
+
+## 2027-01-07, at ddacbb2
+I found no new bug. I looked where the review above didn't, and its bugs and questions are still open.
+Its first bug isn't only U+2800: names with the blanks U+13441 and U+1D159 also got 201.
+
+### What I tried
+All but the last of these were against the built server.
+- Upgrading from the builds before standings and before renames, going back to each, and upgrading
+  again. Each older build started with the right averages or refused the data, and nothing was lost.
+- Running out of room, by a limit on file size, while eight callers made corrections. Each got 507,
+  and its retry was saved once when there was room. I also filled the server's memory and restarted it.
+- The data moved, replaced, overwritten, emptied or removed while in use, and reached through links.
+  Up to six more reports got 201 and the rest 503, and a damaged journal was refused at the next start.
+- 600,000 estimates of one star, over 126 years and 200 renamed and revised charts. All 45,991 averages
+  matched my own. Paging during 24,000 actions skipped and repeated nothing. Four copies of the data
+  made meanwhile all opened with whole corrections, and four kills during startup lost nothing.
+- 20,000 renames on the largest chart, which took 1.2 GB of memory and left its estimate right.
+- Bodies cut short, two tokens in a request, a stranger's request after a user's on one connection,
+  200 hang-ups with retries, odd idempotency keys and odd tokens files.
+- 14,700 names made of pieces such as `%2e`, `%00` and `..`, read back by path, a leap second, and
+  times a fraction of a microsecond before noon.
+- On a simulated clock, a key just before and after its day ends, with a kill in between, and the clock
+  set ten years ahead and back.
+
+### For the owner to decide
+These aren't bugs, but each could hurt a user.
+1. **Should a new star be refused if its name looks just like another's?** "μ Cep" can be typed with the
+   Greek letter (U+03BC) or the micro sign (U+00B5). Charts with both got 201, and one night then had
+   two averages, 8.600 and 8.800. An "é" as one character or two, and Cyrillic letters in "SS Cyg", are
+   accepted too. NOTES.md says that names are compared exactly, but a chart's star can't be changed.
+2. **Should `/healthz` fail when nothing can be saved?** Replace the data folder with a copy of itself
+   while the server runs. Every report got 503 for the minute that I waited, until a restart, and
+   `/healthz` gave 200 throughout. It also gives 200 when there's no room on disk or in memory.
+3. **Should a crowded night still be readable when memory is nearly full?** With `STET_MEMORY=128M`,
+   log 175,000 estimates with 64-byte labels in one night, on a chart that has had a rename. Reports
+   still got 201, but the star's nights got 500 `over_cpu` after 250 ms. They did on an idle server too,
+   and after a restart, and with 256M they got 200. README.md says only that such limits exist.
+4. **Should a list refuse a parameter that it doesn't know?** `?status=active`, a likely slip for
+   `standing`, gets 200 and includes withdrawn estimates. A misspelled `from` is ignored in the same way.
+5. **Should README.md warn against reusing a name in tokens.txt?** Remove ann, and later give that name
+   to a newcomer with a new token. The newcomer withdrew the first ann's estimate, which is final.
