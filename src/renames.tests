@@ -3,7 +3,7 @@ import tasks
 import server/scenarios { Reply, kill, start }
 import ./scenes {
   between, client, fainter_than, log_report, post_action, post_chart, post_correction, report_json,
-  post_rename, post_report, post_revision, rename_json, with_server,
+  post_rename, post_report, post_revision, rename_json, refusal, with_server,
 }
 
 with scenarios
@@ -24,7 +24,6 @@ fn chart() -> Reply { client("bo").get("/charts/X1") }
 fn shown(id: Str) -> Reply { client("bo").get("/estimates/{id}") }
 fn magnitude(id: Str) -> Text { shown(id).json_at("current.magnitude") }
 fn limit(id: Str) -> Text { shown(id).json_at("current.fainter_than") }
-fn refusal(reply: Reply) -> Text { "{reply.status()} {reply.text_at("error")}" }
 
 // The night's average, and then its `measured`, `limits`, `orphaned` and `excluded`.
 fn night() -> Text {

@@ -21,6 +21,8 @@ pub fn client(name: Str) -> TestClient {
   as_user(name).with_header("authorization", "Bearer [REDACTED]{name}")
 }
 
+pub fn refusal(reply: Reply) -> Text { "{reply.status()} {reply.text_at("error")}" }
+
 pub fn post_chart(by: Str, name: Str, star: Str, comparisons: Str) -> Reply {
   client(by)
     .post("/charts", "\{\"name\":\"{name}\",\"star\":\"{star}\",\"comparisons\":{comparisons}}")

@@ -3,7 +3,7 @@ import tasks
 import server/scenarios { Reply, kill, start }
 import ./scenes {
   add_night_with_mistake, between, client, correction_json, fainter_than, post_action,
-  post_correction, post_revision, report_json, with_server,
+  post_correction, post_revision, report_json, refusal, with_server,
 }
 
 with scenarios
@@ -21,8 +21,6 @@ fn history_of(id: Str) -> List<Text> {
   events = json.decode<List<Event>>(shown(id).json_at("history"))
   events.map(event => "{event.action.name} by {event.by}: {event.reason}")
 }
-
-fn refusal(reply: Reply) -> Text { "{reply.status()} {reply.text_at("error")}" }
 
 fn mended_report() -> Text {
   report_json(between("A", "B", "0.8"), at: "2026-12-01T21:03:00Z")
