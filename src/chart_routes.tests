@@ -2,7 +2,9 @@ import json
 import tasks
 import unicode
 import server/scenarios { anonymous, kill, start }
-import ./scenes { add_usual_chart, client, post_chart, post_revision, with_server }
+import ./scenes {
+  add_usual_chart, client, post_chart, post_empty_chart, post_revision, with_server,
+}
 
 with scenarios
 
@@ -128,11 +130,6 @@ test "charts are listed by name, in pages" {
     expect second.int_at("charts.size") == 1 and second.json_at("next") == "null"
     expect second.json_at("charts.0") == ann.get("/charts/%CE%B4%20b").body
   })
-}
-
-fn post_empty_chart(name: Str, star: Str) -> scenarios.Reply {
-  chart = json.object().put("name", name).put("star", star).object("comparisons", json.object())
-  client("rita").post("/charts", chart.finish())
 }
 
 test "a chart or a star can't have a name that no path could reach" {

@@ -47,8 +47,12 @@ pub data Chart {
   has_renames: Bool = false,  // whether this revision or any before it was a rename
 }
 
-pub data ChartIndexes { star: store.Index<Text> }
+// Stars that were saved by an earlier build may share a plain form.
+pub data ChartIndexes { star: store.Index<Text>, plain_star: store.Index<Text> }
 
 pub ChartIndexes is store.Indexes<Text, Chart> {
-  fn add_keys(edit self, _name: Text, chart: Chart) { @star.add(chart.star) }
+  fn add_keys(edit self, _name: Text, chart: Chart) {
+    @star.add(chart.star)
+    @plain_star.add(names.plain_form(chart.star))
+  }
 }

@@ -17,6 +17,20 @@ fn is_name(text: Str) -> Bool {
 expect ["SS Cyg", "δ Cep", "BD+40 4220", "a".repeat(64)].all(text => is_name(text))
 expect not ["", " A", "A ", "A/B", ".", "..", "A\nB", "a".repeat(65)].any(text => is_name(text))
 
+// Two names have the same plain form if they differ only in how their characters are encoded, or in
+// repeated spaces. The spaces go second, since NFKC turns some other characters into spaces.
+pub fn plain_form(name: Str) -> Text {
+  var plain = ""
+  for char in unicode.nfkc(name).chars {
+    if char != ' ' or not plain.ends_with(" ") { plain.push_char(char) }
+  }
+
+  plain
+}
+
+expect plain_form("\u{b5}   Cep") == "\u{3bc} Cep" and plain_form("SS \u{a0}Cyg") == "SS Cyg"
+expect plain_form("e\u{301}") == "\u{e9}" and plain_form("RR Lyr") == "RR Lyr"
+
 // The rules below are for new names. They aren't part of Name, since a chart that was saved before
 // them still has to load.
 

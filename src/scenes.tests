@@ -28,6 +28,11 @@ pub fn post_chart(by: Str, name: Str, star: Str, comparisons: Str) -> Reply {
     .post("/charts", "\{\"name\":\"{name}\",\"star\":\"{star}\",\"comparisons\":{comparisons}}")
 }
 
+pub fn post_empty_chart(name: Str, star: Str) -> Reply {
+  chart = json.object().put("name", name).put("star", star).object("comparisons", json.object())
+  client("rita").post("/charts", chart.finish())
+}
+
 // Adds X1, the chart of SS Cyg that most scenes use.
 pub fn add_usual_chart() {
   expect post_chart("rita", "X1", "SS Cyg", `{"A":8,"B":9,"C":11.5}`).status() == 201

@@ -1,7 +1,9 @@
 // Tests of a new chart whose star is spelled like another, through the server.
 import tasks
 import server/scenarios { Reply, kill, start }
-import ./scenes { add_usual_chart, between, client, log_report, post_chart, refusal, with_server }
+import ./scenes {
+  add_usual_chart, between, client, log_report, post_chart, post_empty_chart, refusal, with_server,
+}
 
 with scenarios
 
@@ -68,5 +70,38 @@ test "of two spellings that are published at once, one is refused" {
 
     expect replies.map(reply => reply.status()).sorted() == [201, 409]
     expect client("bo").get("/charts").int_at("charts.size") == 1
+  })
+}
+
+// Each row has the ways to write one part of a name.
+const spellings: [[Str; 3]] = [
+  ["\u{3bc}", "\u{b5}", "\u{1d6cd}"],
+  ["\u{c5}", "A\u{30a}", "\u{212b}"],
+  ["\u{e5}", "a\u{30a}", "\u{ff41}\u{30a}"],
+  ["II", "\u{2161}", "I\u{2160}"],
+  [`"\`, "\u{ff02}\\", "\"\u{ff3c}"],
+]
+
+const gaps: [Str] = [" ", "  ", "     "]
+
+type Part = Int where 0 <= it < 5
+type Way = Int where 0 <= it < 3
+
+test "however they're spelled, each star is published under its first spelling alone" (
+  drawn: [(Part, Way, Way); 12],
+) {
+  with_server(() => {
+    var first_spellings = Map<Int, Text>()
+    for index, (part, way, gap) in drawn {
+      star = "{spellings[part][way]}{gaps[gap]}Cep"
+      first = first_spellings.get_or_insert(part, star)
+      reply = post_empty_chart("{index}", star)
+      if star == first {
+        expect reply.status() == 201
+      } else {
+        expect refusal(reply) == "409 similar_star" and reply.text_at("message").contains(first)
+        expect client("bo").get("/charts/{index}").status() == 404
+      }
+    }
   })
 }

@@ -48,6 +48,16 @@ pub State is saved_state.Stored {
     kept_starts_at_one = tx.keeps_rule("a new chart starts at revision 1", starts_at_one)
     proved require kept_starts_at_one
 
+    is_distinct = charts.all_changes(before.charts, (_, _, new_chart) => {
+      chart = new_chart else return true
+      before.charts.count_by(it => it.star, chart.star) > 0
+        or charts.count_by(it => it.plain_star, names.plain_form(chart.star))
+          == charts.count_by(it => it.star, chart.star)
+    })
+
+    kept_distinct = tx.keeps_rule("a new star isn't another's name respelled", is_distinct)
+    proved require kept_distinct
+
     follows_on = charts.all_changes(before.charts, (name, old_chart, new_chart) => {
       was = old_chart else return true
       new_chart is some(chart)

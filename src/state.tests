@@ -62,6 +62,17 @@ test "a new chart starts at revision 1" {
     == "a new chart starts at revision 1"
 }
 
+fn chart_of(star: Name) -> Chart { Chart { ..sample_chart(1), star } }
+
+test "a new star isn't another's name respelled" {
+  rule = "a new star isn't another's name respelled"
+  expect broken_rule("rita", 1, state => state.charts.insert("X2", chart_of("ss Cyg"))) is none
+  expect broken_rule("rita", 1, state => state.charts.insert("X2", chart_of("SS  Cyg"))) == rule
+  expect broken_rule("rita", 1, state => {
+    for star in ["U Her", "U  Her"] { state.charts.insert(star, chart_of(star)) }
+  }) == rule
+}
+
 fn supersede(edit state: State, take next: Chart) {
   state.superseded.insert(("X1", 2), sample_chart(2))
   state.charts.put("X1", next)
