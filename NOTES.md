@@ -23,7 +23,8 @@
    never both count.
 10. My estimate keeps its current magnitude when one of its comparison stars is renamed, and follows
     that star afterwards, whichever star takes the label that I reported.
-11. A refused rename changes nothing.
+11. A refused chart or rename changes nothing.
+12. A new chart never splits a star in two by repeated spaces or another encoding of its name.
 
 ## Other rules
 - Magnitudes run from -30 to 40. They and fractions have at most three decimal places, and a number
@@ -48,6 +49,8 @@
 - Two identical reports are two estimates, unless they share an idempotency key.
 - Names of stars, charts and comparison stars are 1 to 64 bytes of printable text, with no slash or
   outer spaces, and aren't "." or "..". They're compared exactly: "u Her" isn't "U Her".
+- If several saved stars look like a new chart's, `similar_star` gives the spelling on the first of
+  their charts by name.
 - A new name can't have an invisible, private or unassigned character, or any space but the plain
   one. A chart that already has such a name keeps it, and may use again any label that it has had.
 - A new chart's name and its star's can't have "." or ".." as a whole part between semicolons or

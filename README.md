@@ -58,6 +58,10 @@ The estimate was first 8.300, and the last reply is:
 - **A result** has the chart's `revision` and a `status`: `measured` with a `magnitude`, `limit` with
   a `fainter_than`, or `orphaned` with neither.
 - **A night** runs from noon UTC until the next noon, and is named by the date on which it begins.
+- **A star's first chart** gets 409 `similar_star`, after its other checks, if a star that has a
+  chart has the same name once both are in Unicode's NFKC form and each run of spaces is one space.
+  The message gives the spelling to use. Case counts, and charts' names, labels and paths are compared
+  exactly. Look-alike stars that an earlier build saved stay apart, and each may get more charts.
 - **If a revision drops a comparison star,** the estimates that used it are orphaned and leave the
   averages. They return if a later revision adds the label that it last had.
 - **A renamed star keeps its estimates,** which follow its later magnitudes and renames. New reports

@@ -205,7 +205,9 @@ test "a new name may have any script's letters, digits and signs" {
     property = each("Greek", "Han", "Arabic", "Spacing_Mark", "Number", "Math_Symbol")
     for char in Set.of(samples_of(property)) {
       if unicode.category(char) is :format { continue }  // Arabic has some that can't be seen.
-      expect statuses_as_new_name("a{char} b") == [201, 201, 201, 201]
+
+      // The number keeps apart the stars whose characters have the same plain form.
+      expect statuses_as_new_name("a{char} b{Int(char)}") == [201, 201, 201, 201]
     }
   })
 }

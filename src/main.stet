@@ -13,6 +13,7 @@ import ./access
 import ./chart_routes
 import ./estimate_routes
 import ./night_routes
+import ./refusals
 import ./state { database, State }
 
 fn add_routes(edit router: http.Router<Text>) {
@@ -52,7 +53,7 @@ fn main() {
         port,
         http_config,
         request => auth.by_token(request.bearer(), tokens),
-        http.coded_errors,
+        refusals.respond,
         add_routes,
         store: database.upkeep(),
       )

@@ -11,6 +11,7 @@ import ./magnitudes { Magnitude, interpolate }
 import ./names { Name }
 import ./nights { Summary, Tally }
 import ./readings { Brightness }
+import ./refusals
 import ./standings { Action, Event, Reason }
 
 pub type State {
@@ -307,7 +308,12 @@ pub fn State.add_chart(
   star: Name,
   comparisons: Comparisons,
 ) -> Chart {
-  claim succeeds == (tx.role >= access.reviewer_role and (old @charts).row(name) is none)
+  claim succeeds
+    == (tx.role >= access.reviewer_role
+      and (old @charts).row(name) is none
+      and not (old self).is_respelling(star))
+
+  claim if fails { identical(self, old self) }
   claim if succeeds { @charts.row(name) == result }
   claim if succeeds { result.star == star and result.comparisons == comparisons }
   claim if succeeds { result.renamed is none }
@@ -317,9 +323,35 @@ pub fn State.add_chart(
     fail error.conflict("A chart already has that name.", code: "chart_exists")
   }
 
+  if @similar_star(star) is some(existing) {
+    message = "The star \"{existing}\" already has a chart. Use that spelling."
+    fail refusals.conflict(message, code: "similar_star")
+  }
+
   chart = Chart { star, revision: 1, comparisons, reviewer: tx.user_id, published_at: tx.now }
   @charts.insert(name, chart)
   chart
+}
+
+// The star has no chart, and one whose name has the same plain form does.
+spec fn State.is_respelling(self, star: Str) -> Bool {
+  (every name: Text { @charts.row(name)?.star != star }) and any name: Text {
+    @charts.row(name) is some(chart) and names.plain_form(chart.star) == names.plain_form(star)
+  }
+}
+
+// The existing star that a first chart of this one would split in two.
+fn State.similar_star(self, star: Str) -> Text? {
+  claim (result is not none) == @is_respelling(star)
+
+  plain = names.plain_form(star)
+  if @charts.count_by(it => it.star, star) > 0 { return none }
+  if @charts.count_by(it => it.plain_star, plain) == 0 { return none }
+  for row in @charts.all_with_key(it => it.plain_star, plain) {
+    return row.read(chart => chart.star)
+  }
+
+  panic("those charts were just counted")
 }
 
 // A revision replaces all of a chart's comparison stars. It has to be based on the latest one, or a

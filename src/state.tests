@@ -300,6 +300,24 @@ test "a crowded night is averaged in little memory" {
   expect tasks.isolated(limits, () => state.summary_of("SS Cyg", night)).limits == 20_001
 }
 
+test "look-alike stars that were already saved stay apart, and each may get more charts" {
+  var before = State {}
+  (rita, stars) = (saved_state.fake_tx("rita", Moment.epoch(), 1), ["\u{3bc} Cep", "\u{b5} Cep"])
+  for star in stars { before.charts.insert(star, chart_of(star)) }
+
+  comparisons = sample_chart(1).comparisons
+  var after = copy before
+  for index, star in stars {
+    expect after.add_chart(rita, "M{index}", star, comparisons).star == star
+  }
+
+  expect after.add_chart(rita, "M2", "\u{3bc}  Cep", comparisons) fails e
+    and e.client_code() == "similar_star"
+  expect broken_rule_from(before, "rita", 1, state => {
+    for star in stars { state.charts.insert("next of {star}", chart_of(star)) }
+  }) is none
+}
+
 test "a chart may keep, drop and restore an older label that a new chart couldn't have" {
   var state = sample_state()
   rita = saved_state.fake_tx("rita", Moment.epoch(), 1)
