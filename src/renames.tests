@@ -221,6 +221,75 @@ test "a star that's renamed to a dropped star's label doesn't adopt its orphans"
   })
 }
 
+fn try_revision(comparisons: Str) -> Reply {
+  post_revision("rita", "X1", chart().int_at("revision"), comparisons)
+}
+
+test "a revision can't undo a rename, but another rename can" {
+  with_server(() => {
+    [e1, _, _] = add_night()
+    as_at_first = `{"A":8.4,"B":8.9,"C":11.9}`
+    rename("A", "84")
+    expect refusal(try_revision(as_at_first)) == "409 undoes_rename"
+    expect refusal(post_revision("rita", "X1", 1, as_at_first)) == "409 stale_revision"
+    expect try_revision("\{\"A\":8.4,\"B\u{200b}\":8.9}").status() == 400
+
+    rename("84", "85")
+    if each(false, true) {
+      kill()
+      start([])
+    }
+
+    for label in [`"A"`, `"84"`] {
+      reply = try_revision(as_at_first.replace(`"A"`, label))
+      expect refusal(reply) == "409 undoes_rename"
+      expect [`"85"`, label].all(named => reply.text_at("message").contains(named))
+    }
+
+    expect chart().int_at("revision") == 3 and night() == "8.625 2 1 0 0"
+    rename("85", "A")
+    revise(`{"A":8.5,"B":8.9,"C":11.9}`)
+    expect magnitude(e1) == "8.660"
+  })
+}
+
+test "a renamed star's old label may go to another star, before or after it's dropped" {
+  with_server(() => {
+    [e1, _, _] = add_night()
+    rename("A", "84")
+    if each(true, false) {
+      revise(`{"84":8.4,"A":10,"B":8.9,"C":11.9}`)
+      expect magnitude(e1) == "8.600"
+      revise(`{"A":10,"B":8.9,"C":11.9}`)
+    } else {
+      revise(`{"B":8.9,"C":11.9}`)
+      revise(`{"A":8.4,"B":8.9,"C":11.9}`)
+    }
+
+    expect shown(e1).text_at("current.status") == "orphaned"
+  })
+}
+
+test "a star's earlier labels stay its own while it's dropped and another has its label" {
+  with_server(() => {
+    _ = add_night()
+    rename("A", "84")
+    revise(`{"B":8.9,"C":11.9}`)
+    rename("C", "84")
+    expect refusal(try_revision(`{"B":8.9,"C":11.9}`)) == "409 undoes_rename"
+
+    // That star never had A, so it may be dropped as A is added.
+    revise(`{"A":5,"B":8.9}`)
+    revise(`{"B":8.9,"84":11.9}`)
+    rename("84", "119")
+
+    // The first star returns, and it never had C.
+    revise(`{"B":8.9,"84":8.4,"119":11.9}`)
+    expect refusal(try_revision(`{"A":8.4,"B":8.9,"119":11.9}`)) == "409 undoes_rename"
+    revise(`{"B":8.9,"C":5,"119":11.9}`)
+  })
+}
+
 test "of two renames at once only one wins, and a report that races with them isn't orphaned" {
   with_server(() => {
     _ = add_night()
