@@ -53,13 +53,14 @@ data Entry {
 }
 
 data Published { chart: Int, revision: Int, comparisons: Text, renamed: Text = "null" }
-data Dropped { chart: Int, label: Int, serial: Int }
+data Labeled { chart: Int, label: Int, serial: Int }
 
 data Model {
   charts: List<Stars> = [],
   serials: List<Serials> = [],
   last_serial: Int = 2,
-  dropped: List<Dropped> = [],
+  dropped: List<Labeled> = [],
+  renamed_from: List<Labeled> = [],
   revisions: List<Int> = [],
   history: List<Published> = [],
   entries: List<Entry> = [],
@@ -166,12 +167,36 @@ fn Model.correct(edit self, by: Str, pick: Int, sighting: Sighting) {
   }
 }
 
+// Each label that the revision drops, with each that it adds and that the same star had earlier.
+fn Model.trades(self, chart: Int, stars: Stars) -> List<(Int, Int)> {
+  @renamed_from.filter_map(earlier => {
+    now = try @serials[chart].find(earlier.serial)
+    is_added = stars[earlier.label] is not none and @charts[chart][earlier.label] is none
+    if earlier.chart == chart and stars[now] is none and is_added {
+      (now, earlier.label)
+    } else {
+      none
+    }
+  })
+}
+
 fn Model.revise(edit self, chart: Int, stars: Stars) {
-  expect post_revision("rita", "{chart}", @revisions[chart], stars_json(stars)).status() == 201
+  reply = post_revision("rita", "{chart}", @revisions[chart], stars_json(stars))
+  trades = @trades(chart, stars)
+  if not trades.is_empty() {
+    expect reply.status() == 409 and reply.text_at("error") == "undoes_rename"
+    message = reply.text_at("message")
+    expect trades.any(
+      ((now, earlier)) => message.contains("\"{now}\"") and message.contains("\"{earlier}\"")
+    )
+    return
+  }
+
+  expect reply.status() == 201
   for label, magnitude in stars {
     match (@serials[chart][label], magnitude) {
       (some(serial), none) => {
-        @dropped.push(Dropped { chart, label, serial })
+        @dropped.push(Labeled { chart, label, serial })
         @serials[chart][label] = none
       }
       (none, some(_)) => @serials[chart][label] = @arrival(chart, label)
@@ -198,6 +223,8 @@ fn Model.rename(edit self, chart: Int, from: Int, to: Int) {
   expect post_rename("rita", "{chart}", @revisions[chart], "{from}", "{to}").status() == status
   if status != 201 { return }
 
+  serial = @serials[chart][from] else panic("that star is on the chart")
+  @renamed_from.push(Labeled { chart, label: from, serial })
   stars.swap(from, to)
   @serials[chart].swap(from, to)
   latest = @history.last_where(published => published.chart == chart) else panic("it was added")
@@ -384,6 +411,29 @@ test "the server agrees with the model as labels pass from star to star" (
       }
 
       model.log("bo", Sighting { ..sighting, chart: 0 })
+      model.check_nights("Mira")
+    }
+
+    model.check_estimates()
+    model.check_history()
+  })
+}
+
+// The test above never drops one label and adds another in the same revision. In this one, each
+// step renames a star if it can, and then moves one to a free label by a revision, or adds one.
+test "the server agrees with the model as revisions trade renamed stars' labels" (
+  steps: [(OneOfThree, OneOfThree, Sighting); 20],
+) with scenarios {
+  with_server(() => {
+    var model = add_charts()
+    for step, (renamed, traded, sighting) in steps {
+      if model.charts[0].find(none) is some(free) { model.rename(0, renamed, free) }
+      model.log("bo", Sighting { ..sighting, chart: 0 })
+
+      var stars = copy model.charts[0]
+      if stars.find(none) is some(free) { stars[free] = step * 1_000 }
+      if model.charts[0][traded] is not none { stars[traded] = none }
+      model.revise(0, stars)
       model.check_nights("Mira")
     }
 
