@@ -23,8 +23,9 @@
    never both count.
 10. My estimate keeps its current magnitude when one of its comparison stars is renamed, and follows
     that star afterwards, whichever star takes the label that I reported.
-11. A refused chart or rename changes nothing.
+11. A refused chart, revision or rename changes nothing.
 12. A new chart never splits a star in two by repeated spaces or another encoding of its name.
+13. No revision orphans my estimate by trading its star's label for one that the star had before.
 
 ## Other rules
 - Magnitudes run from -30 to 40. They and fractions have at most three decimal places, and a number
@@ -40,7 +41,9 @@
 - A report's labels mean the stars that had them when it was logged, and it's always shown with those
   labels. A correction's report is a new one, so it uses the latest labels.
 - A rename frees its old label for another star, and keeps the star's place in the chart's order. To
-  undo it, rename the star back: a revision that has the old label doesn't mean that star.
+  undo it, rename the star back.
+- A revision gets `undoes_rename` even if the star has no estimates, or another star has had the label
+  since. If it trades several labels, the message gives the one that was most recently renamed away.
 - A label that a revision adds brings back the star that was last dropped under it and hasn't
   returned. If there's none, it's a new star. A rename never brings a star back.
 - A rename's `from` gets 400 if it isn't a name at all, as a report's label does.

@@ -68,6 +68,10 @@ The estimate was first 8.300, and the last reply is:
   use the new label. After a revision's checks, a `from` that isn't on the latest revision gets 422
   `unknown_comparison`, and a `to` that is on it gets 409 `label_in_use`. Every revision shows
   `renamed`, which has that `from` and `to`, or is null if it wasn't a rename.
+- **A revision can't undo a rename.** After its other checks, it gets 409 `undoes_rename` if it drops
+  a comparison star, and also adds a label that the latest revision lacks and that this same star had
+  earlier. The message gives both labels. Rename the star back, or if you mean another star, drop in
+  one revision and add in the next.
 - **An action** takes a `reason` of 1 to 200 bytes with no control characters, as in
   `{"reason": "wrong labels"}`, and adds its `action`, `by`, `at` and `reason` to the `history`. The
   wrong caller gets 403, and the wrong standing 409 `wrong_standing`. The reply is 200 with the
@@ -93,8 +97,9 @@ NOTES.md has the smaller rules, and the open questions.
 - A chart keeps its name and star. Observers can correct their reports onto another chart.
 - Reports name no revision, so their labels are read on the latest one. If a renamed star's old label
   goes to another star, a report from an old copy of the chart is taken to mean that other star.
-- Only a rename changes which star a label means. A revision that keeps or restores a label means the
-  same star, so reviewers must give a different star a new label.
+- A label that a revision keeps means the same star. One that it restores brings back the star that
+  was last dropped under it, so reviewers must give a different star a new label. It never means a star
+  that was renamed from it, so if none was dropped under it, it's a new star.
 - Estimates that were saved before standings existed open as `active`. A build from before standings
   or renames refuses data that uses them, so take a backup before you upgrade.
 

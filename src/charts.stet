@@ -12,6 +12,19 @@ pub type NewComparisons = Comparisons
   where it.all((label, _) => names.is_visible(label)),
     "can't have a label with an invisible character or an unusual space"
 
+pub fn labels_only_in(these: Comparisons, others: Comparisons) -> Set<Text> {
+  claim every label: Text {
+    result.has(label) == (these.has(label) and not others.has(label))
+  }
+
+  var labels = Set<Text>()
+  for label, _ in these {
+    if not others.has(label) { labels.add(label) }
+  }
+
+  labels
+}
+
 pub type Revision = Int where it >= 1
 
 // A change to one comparison star's label.

@@ -5,7 +5,7 @@
 // under that label, and then those that the chart has yet to have. Only a rename saves anything
 // here, and a lookup doesn't go through the renames, however many there have been.
 import server/store
-import ./charts { Comparisons }
+import ./charts { Comparisons, Rename }
 import ./magnitudes { Magnitude }
 
 // One comparison star of a chart, whatever it's called. `number` counts, from 0, the stars that
@@ -67,6 +67,23 @@ pub fn Labels.rename(edit self, chart: Str, from: Str, to: Str) {
   place = Place { label: to, next: @holder(chart, to) }
   @places.put((chart, star.first_label, star.number), place)
   @holders.put((chart, to), star)
+}
+
+// One chart's lines as they were before its latest renames. A star is known here by its label on
+// the latest revision, or as none if that lacks it. The front of a line is its last item.
+pub type EarlierLines { lines: Map<Text, List<Text?>> }
+
+pub fn EarlierLines.new(latest: Comparisons) -> EarlierLines {
+  var lines = Map<Text, List<Text?>>()
+  for label, _ in latest { lines[label] = [label] }
+  EarlierLines { lines }
+}
+
+// Goes back past one more rename, and returns the star that it moved.
+pub fn EarlierLines.undo(edit self, rename: Rename) -> Text? {
+  star = @lines.get_or_insert(rename.to, []).pop() else none
+  @lines.get_or_insert(rename.from, []).push(star)
+  star
 }
 
 pub spec fn Labels.label_of(self, chart: Str, star: Identity) -> Str {

@@ -6,7 +6,7 @@ import server/store
 import ./access
 import ./charts { Chart, ChartIndexes, Comparisons, Rename }
 import ./estimates { Computed, Estimate, EstimateIndexes, Report }
-import ./labels { Identity, Labels, first_holder }
+import ./labels { EarlierLines, Identity, Labels, first_holder }
 import ./magnitudes { Magnitude, interpolate }
 import ./names { Name }
 import ./nights { Summary, Tally }
@@ -368,8 +368,11 @@ pub fn State.revise_chart(
       and (old @charts).row(name)?.revision == based_on
       and every label, _ in comparisons {
         names.is_visible(label) or (old self).is_on_some_revision(name, label)
-      })
+      }
+      and (old @charts).row(name) is some(was)
+      and (old self).traded_label(name, was, comparisons) is none)
 
+  claim if fails { identical(self, old self) }
   claim if succeeds {
     @charts.row(name) == result and result.comparisons == comparisons
   }
@@ -378,8 +381,44 @@ pub fn State.revise_chart(
 
   latest = @chart_to_revise(tx, name, based_on)
   if not comparisons.all((label, _) => @may_use_label(name, label)) { fail invisible_label() }
+  if @traded_label(name, latest, comparisons) is some((dropped, earlier)) {
+    fail undoes_rename(dropped, earlier)
+  }
 
   @publish_after(tx, name, latest, comparisons, renamed: none)
+}
+
+// Finds a label that `next` drops, and one that it adds and that the same star had earlier. This
+// goes back through the revisions, since nothing else keeps a star's earlier labels.
+fn State.traded_label(self, name: Str, latest: Chart, next: Comparisons) -> (Text, Text)? {
+  claim if result is some((dropped, earlier)) {
+    latest.has_renames
+      and latest.comparisons.has(dropped)
+      and not next.has(dropped)
+      and next.has(earlier)
+      and not latest.comparisons.has(earlier)
+  }
+
+  dropped = charts.labels_only_in(latest.comparisons, next)
+  added = charts.labels_only_in(next, latest.comparisons)
+  if not latest.has_renames or dropped.is_empty() or added.is_empty() { return none }
+
+  var lines = EarlierLines(latest.comparisons)
+  for revision in reverse 1..=latest.revision {
+    renamed = if revision == latest.revision {
+      latest.renamed
+    } else {
+      @superseded.read((name, revision), chart => chart.renamed)
+        else panic("the rules keep every revision")
+    }
+
+    rename = renamed else continue
+    if lines.undo(rename) is some(star) and dropped.has(star) and added.has(rename.from) {
+      return (star, rename.from)
+    }
+  }
+
+  none
 }
 
 // Publishes a revision in which one comparison star has a new label.
@@ -500,6 +539,13 @@ fn State.may_use_label(self, name: Str, label: Str) -> Bool {
 
 fn invisible_label() -> error.Error {
   error.bad_request("A new label can't have an invisible character or an unusual space.")
+}
+
+fn undoes_rename(dropped: Str, earlier: Str) -> error.Error {
+  message = "The comparison star \"{dropped}\" used to be \"{earlier}\". Rename it back, or if you "
+    + "mean another star, drop it in one revision and add the other in the next."
+
+  refusals.conflict(message, code: "undoes_rename")
 }
 
 fn unknown_comparison() -> error.Error {
