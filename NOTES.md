@@ -26,6 +26,7 @@
 11. A refused chart, revision or rename changes nothing.
 12. A new chart never splits a star in two by repeated spaces or another encoding of its name.
 13. No revision orphans my estimate by trading its star's label for one that the star had before.
+14. A list never ignores a filter that I sent.
 
 ## Other rules
 - Magnitudes run from -30 to 40. They and fractions have at most three decimal places, and a number
@@ -62,6 +63,8 @@
   revision with none withdraws it until the next. A star with no chart gets 404.
 - A page of charts or estimates ends early if its items are large, so only a null `next` ends a list.
   Those lists take a malformed cursor as the first page, and the list of nights gives it 400.
+- A list judges its query's values first, then its names, and then whether its star exists. `field`
+  gives the first unknown name. Routes that aren't lists ignore a query.
 - An empty `standing` is the same as none, and lists every standing.
 - Each user may log 1,000,000 estimates, counting corrections and whatever their standing. The other
   actions need no quota. A request's body may be 64 KiB.

@@ -104,6 +104,7 @@ data ChartsPage { charts: List<ChartView>, next: Text? }
 ChartsPage is Json { writes_null = true }
 
 fn list(_: Observer, request: Request, wanted: WantedCharts) -> ChartsPage {
+  paging.check_query_names<WantedCharts>(request)
   database.read(request, state => {
     page = state.charts.all().page(wanted.cursor, wanted.limit, (name, chart) => view(name, chart))
     ChartsPage { charts: page.items, next: page.next }

@@ -265,6 +265,7 @@ fn list(_: Observer, request: Request, star: Str, wanted: WantedEstimates) -> Es
     }
   }
 
+  paging.check_query_names<WantedEstimates>(request)
   database.read(request, state => page_of(state, :star(star), wanted))
 }
 
@@ -275,6 +276,7 @@ fn list_mine(caller: Observer, request: Request, wanted: WantedEstimates) -> Est
     }
   }
 
+  paging.check_query_names<WantedEstimates>(request)
   database.read(request, state => page_of(state, :observer(caller.id), wanted))
 }
 

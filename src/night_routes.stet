@@ -46,6 +46,7 @@ fn list(_: Observer, request: Request, star: Str, wanted: WantedNights) -> Night
     }
   }
 
+  paging.check_query_names<WantedNights>(request)
   database.read(request, state => page_of(state, star, wanted))
 }
 
