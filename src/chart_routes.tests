@@ -3,7 +3,7 @@ import tasks
 import unicode
 import server/scenarios { anonymous, kill, start }
 import ./scenes {
-  add_usual_chart, client, post_chart, post_empty_chart, post_revision, with_server,
+  add_usual_chart, client, post_chart, post_empty_chart, post_rename, post_revision, with_server,
 }
 
 with scenarios
@@ -168,6 +168,20 @@ test "a pasted name can't hide a character that makes it another name" {
     expect post_chart("rita", "X2", "SS\u{a0}Cyg", `{"A":8}`).status() == 400
     expect post_chart("rita", "\u{feff}X1", "SS Cyg", `{"A":8}`).status() == 400
     expect post_revision("rita", "X1", 1, "\{\"A\":8,\"B\u{200b}\":9}").status() == 400
+  })
+}
+
+test "a new name can't have a blank in place of a space" {
+  with_server(() => {
+    add_usual_chart()
+    blank = each("\u{2800}", "\u{13441}", "\u{13442}", "\u{16fe4}", "\u{1d159}")
+    expect post_chart("rita", "X2", "SS{blank}Cyg", `{"A":8}`).status() == 400
+    expect post_chart("rita", "X1{blank}", "SS Cyg", `{"A":8}`).status() == 400
+    expect post_revision("rita", "X1", 1, "\{\"A\":8,\"B{blank}\":9}").status() == 400
+    expect post_rename("rita", "X1", 1, "A", blank).status() == 400
+
+    charts = client("bo").get("/charts")
+    expect charts.int_at("charts.size") == 1 and charts.int_at("charts.0.revision") == 1
   })
 }
 
