@@ -1,3 +1,4 @@
+import codec
 import json
 import tasks
 import unicode
@@ -171,10 +172,13 @@ test "a pasted name can't hide a character that makes it another name" {
   })
 }
 
+// No Unicode property covers these.
+const blanks: [Str] = ["\u{2800}", "\u{13441}", "\u{13442}", "\u{16fe4}", "\u{1d159}"]
+
 test "a new name can't have a blank in place of a space" {
   with_server(() => {
     add_usual_chart()
-    blank = each("\u{2800}", "\u{13441}", "\u{13442}", "\u{16fe4}", "\u{1d159}")
+    blank = each(blanks)
     expect post_chart("rita", "X2", "SS{blank}Cyg", `{"A":8}`).status() == 400
     expect post_chart("rita", "X1{blank}", "SS Cyg", `{"A":8}`).status() == 400
     expect post_revision("rita", "X1", 1, "\{\"A\":8,\"B{blank}\":9}").status() == 400
@@ -191,15 +195,19 @@ fn samples_of(property: Str) -> List<Char> {
   ends.first_items(30).filter_map(code => Char.of(u32(code)))
 }
 
-// The statuses for a text as a new chart's name, its star and its label, and as a revision's label.
+// The statuses for a text as a new chart's name, its star and its label, as a revision's label, and
+// as a rename's.
 fn statuses_as_new_name(text: Str) -> List<Int> {
   comparisons = json.object().put(text, 8).finish()
   revision = client("bo").get("/charts/X1").int_at("revision")
+  to_rename = "rename-{codec.hex(text)}"
+  expect post_chart("rita", to_rename, "Mira", `{"A":8}`).status() == 201
   [
     post_empty_chart(text, "Mira").status(),
     post_empty_chart("star {text.percent_encode()}", text).status(),
     post_chart("rita", "label {text.percent_encode()}", "Mira", comparisons).status(),
     post_revision("rita", "X1", revision, comparisons).status(),
+    post_rename("rita", to_rename, 1, "A", text).status(),
   ]
 }
 
@@ -207,8 +215,23 @@ test "no new name has a character that a reader can't see" {
   with_server(() => {
     add_usual_chart()
     property = each("Control", "Format", "Private_Use", "Unassigned", "Separator", "DI")
-    for char in samples_of(property).filter(char => char != ' ') {
-      expect statuses_as_new_name("a{char}b") == [400, 400, 400, 400]
+    for char in Set.of(samples_of(property).filter(char => char != ' ')) {
+      expect statuses_as_new_name("a{char}b") == [400, 400, 400, 400, 400]
+    }
+  })
+}
+
+test "no new name has a blank anywhere, but it may have the signs that are drawn beside them" {
+  with_server(() => {
+    add_usual_chart()
+    for blank in blanks {
+      for text in ["{blank}", "{blank}a", "a{blank}", "a {blank} b"] {
+        expect statuses_as_new_name(text) == [400, 400, 400, 400, 400]
+      }
+    }
+
+    for sign in ["\u{2801}", "\u{13443}", "\u{16fe3}", "\u{1d158}"] {
+      expect statuses_as_new_name("a{sign}") == [201, 201, 201, 201, 201]
     }
   })
 }
@@ -221,7 +244,7 @@ test "a new name may have any script's letters, digits and signs" {
       if unicode.category(char) is :format { continue }  // Arabic has some that can't be seen.
 
       // The number keeps apart the stars whose characters have the same plain form.
-      expect statuses_as_new_name("a{char} b{Int(char)}") == [201, 201, 201, 201]
+      expect statuses_as_new_name("a{char} b{Int(char)}") == [201, 201, 201, 201, 201]
     }
   })
 }

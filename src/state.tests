@@ -321,7 +321,8 @@ test "look-alike stars that were already saved stay apart, and each may get more
 test "a chart may keep, drop and restore an older label that a new chart couldn't have" {
   var state = sample_state()
   rita = saved_state.fake_tx("rita", Moment.epoch(), 1)
-  (older, plain) = (Map<Name, Magnitude>.of_pairs([("B\u{200b}", 9)]), sample_chart(1).comparisons)
+  label = each<Name>("B\u{200b}", "B\u{2800}")
+  (older, plain) = (Map<Name, Magnitude>.of_pairs([(label, 9)]), sample_chart(1).comparisons)
   state.charts.insert("X10", Chart { ..sample_chart(1), comparisons: older })
   for index, comparisons in [older, plain, older] {
     expect state.revise_chart(rita, "X10", index + 1, comparisons).comparisons == comparisons
@@ -332,7 +333,7 @@ test "a chart may keep, drop and restore an older label that a new chart couldn'
 
 test "a star with such an older label can be renamed, and renamed back" {
   var state = State {}
-  (rita, older) = (saved_state.fake_tx("rita", Moment.epoch(), 1), "B\u{200b}")
+  (rita, older) = (saved_state.fake_tx("rita", Moment.epoch(), 1), each("B\u{200b}", "B\u{2800}"))
   comparisons = Map<Name, Magnitude>.of_pairs([(older, 9)])
   state.charts.insert("X1", Chart { ..sample_chart(1), comparisons })
   _ = state.rename_comparison(rita, "X1", 1, Rename { from: older, to: "B" })
