@@ -24,7 +24,8 @@
 10. My estimate keeps its current magnitude when one of its comparison stars is renamed, and follows
     that star afterwards, whichever star takes the label that I reported.
 11. A refused chart, revision or rename changes nothing.
-12. A new chart never splits a star in two by repeated spaces or another encoding of its name.
+12. A new chart never splits a star in two by repeated spaces, a blank character or another encoding of
+    its name.
 13. No revision orphans my estimate by trading its star's label for one that the star had before.
 14. A list never ignores a filter that I sent.
 
@@ -55,8 +56,9 @@
   outer spaces, and aren't "." or "..". They're compared exactly: "u Her" isn't "U Her".
 - If several saved stars look like a new chart's, `similar_star` gives the spelling on the first of
   their charts by name.
-- A new name can't have an invisible, private or unassigned character, or any space but the plain
-  one. A chart that already has such a name keeps it, and may use again any label that it has had.
+- A new name can't have an invisible, private or unassigned character, any space but the plain one,
+  or the blanks U+2800, U+13441, U+13442, U+16FE4 and U+1D159. A chart that already has such a name
+  keeps it, and may use again any label that it has had.
 - A new chart's name and its star's can't have "." or ".." as a whole part between semicolons or
   backslashes, as "..;" and "a;." do, since no path could name them.
 - A chart keeps its name and its star, and is never removed. It has up to 500 comparison stars, and a

@@ -36,7 +36,15 @@ expect plain_form("e\u{301}") == "\u{e9}" and plain_form("RR Lyr") == "RR Lyr"
 
 // A no-break or zero-width space would make a second name that looks just like the first.
 pub fn is_visible(text: Str) -> Bool {
-  text.chars.all(char => unicode.is_printable(char) and not unicode.is_default_ignorable(char))
+  text.chars.all(char => {
+    unicode.is_printable(char) and not unicode.is_default_ignorable(char) and not is_blank(char)
+  })
+}
+
+// Unicode counts these as printable, but they're drawn as nothing: the empty Braille pattern, two
+// hieroglyphic blanks, the Khitan filler and the null notehead.
+fn is_blank(char: Char) -> Bool {
+  char is '\u{2800}' | '\u{13441}' | '\u{13442}' | '\u{16fe4}' | '\u{1d159}'
 }
 
 // A new chart's name and its star's also have to work as one segment of a URL's path.
