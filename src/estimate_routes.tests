@@ -1,4 +1,4 @@
-import server/scenarios
+import server/scenarios { kill, start }
 import ./scenes {
   add_night_with_mistake, add_usual_chart, between, client, fainter_than, log_report, post_action,
   post_chart, post_correction, post_report, post_revision, report_json, with_server,
@@ -163,5 +163,60 @@ test "another observer's cursor doesn't put their estimates in my list" {
     _ = log_report("ann", fainter_than("A"))
     cursor = client("ann").get("/my/estimates?limit=1").text_at("next")
     expect listed_ids(client("cy").get("/my/estimates?cursor={cursor}")) == [e3, e4]
+  })
+}
+
+test "another star's or observer's cursor gives the first page, and still works on its own list" {
+  with_server(() => {
+    add_usual_chart()
+    expect post_chart("rita", "M1", "Mira", `{"A":8.4,"B":8.9}`).status() == 201
+    reading = between("A", "B", "0.4")
+    e1 = log_report("ann", reading, at: "2026-12-01T21:00:00Z")
+    bobs = List.filled_by(2, _ => log_report("bob", reading))
+    cys = List.filled_by(2, _ => log_report("cy", reading, chart: "M1"))
+
+    (ann, bob) = (client("ann"), client("bob"))
+    of_star = ann.get("/stars/SS%20Cyg/estimates?limit=1").text_at("next")
+    of_bob = bob.get("/my/estimates?limit=1").text_at("next")
+    if each(false, true) {
+      kill()
+      start([])
+    }
+
+    of_mira = ann.get("/stars/Mira/estimates?cursor={of_star}")
+    expect listed_ids(of_mira) == cys and of_mira.json_at("next") == "null"
+    expect listed_ids(ann.get("/my/estimates?cursor={of_bob}")) == [e1]
+    expect listed_ids(ann.get("/stars/SS%20Cyg/estimates?cursor={of_star}")) == bobs
+    expect listed_ids(bob.get("/my/estimates?cursor={of_bob}")) == [bobs[1]]
+  })
+}
+
+test "no list's cursor makes another list skip an estimate" {
+  with_server(() => {
+    // One name begins with the other, and each is both a star's and an observer's.
+    names = ["bo", "bob"]
+    for name in names {
+      expect post_chart("rita", name, name, `{"A":8}`).status() == 201
+    }
+
+    standing = each("", "active", "flagged")
+    for by in names {
+      for chart in names {
+        id = log_report(by, fainter_than("A"), chart: chart)
+        if standing == "flagged" { expect post_action("rita", id, "flag").status() == 200 }
+      }
+    }
+
+    lists = names.map(name => (name, "/my/estimates?standing={standing}"))
+      + names.map(name => ("ann", "/stars/{name}/estimates?standing={standing}"))
+
+    for at, (by, path) in lists {
+      whole = listed_ids(client(by).get(path))
+      for other_at, (other_by, other_path) in lists + [("ann", "/charts?cursor=")] {
+        cursor = client(other_by).get("{other_path}&limit=1").text_at("next")
+        page = listed_ids(client(by).get("{path}&cursor={cursor}"))
+        expect whole.size == 2 and page == if other_at == at { whole[1..] } else { whole[..] }
+      }
+    }
   })
 }
