@@ -27,7 +27,7 @@
 12. A new chart never splits a star in two by repeated spaces, a blank character or another encoding of
     its name.
 13. No revision orphans my estimate by trading its star's label for one that the star had before.
-14. A list never ignores a filter that I sent.
+14. A list never ignores a filter that I sent, and no other list's cursor makes it skip estimates.
 
 ## Other rules
 - Magnitudes run from -30 to 40. They and fractions have at most three decimal places, and a number
@@ -64,7 +64,9 @@
 - A chart keeps its name and its star, and is never removed. It has up to 500 comparison stars, and a
   revision with none withdraws it until the next. A star with no chart gets 404.
 - A page of charts or estimates ends early if its items are large, so only a null `next` ends a list.
-  Those lists take a malformed cursor as the first page, and the list of nights gives it 400.
+  Those lists take a malformed cursor, or another list's, star's or observer's, as the first page.
+- A cursor is a place in its list, so begin again without one if you change `from`, `to` or `standing`.
+- A cursor of nights is just a date, whichever star it came from, and a malformed one gets 400.
 - A list judges its query's values first, then its names, and then whether its star exists. `field`
   gives the first unknown name. Routes that aren't lists ignore a query.
 - An empty `standing` is the same as none, and lists every standing.

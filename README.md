@@ -81,7 +81,8 @@ The estimate was first 8.300, and the last reply is:
 - **Lists** take a `limit` (100, or up to 1,000), and the last page's `next` as `cursor`. A star's
   lists and `/my/estimates` also take `from` and `to`, which are nights, and include both. Both lists
   of estimates take `standing`, to show only that one. A name that the list doesn't take gets 400
-  `unknown_name`, even if its value is empty, and `field` says which.
+  `unknown_name`, even if its value is empty, and `field` says which. A list of estimates takes
+  another list's cursor, or one from a build that didn't tell them apart, as the first page.
 - **To retry a write safely,** send an `Idempotency-Key` header. A key lasts for a day.
 
 NOTES.md has the smaller rules, and the open questions.

@@ -733,7 +733,8 @@ pub fn State.estimates_of(
     (:observer(_), false) => @estimates.all_by(it => it.excluded_by_observer)
   }
 
-  walk.from((name, nights.start_of(first))).before((name, nights.end_of(last)))
+  // The range alone gives the same rows, but `under` is what ties a page's cursor to this name.
+  walk.under(name).from((name, nights.start_of(first))).before((name, nights.end_of(last)))
 }
 
 // ## Standings
