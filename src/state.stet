@@ -365,11 +365,11 @@ pub fn State.revise_chart(
 ) -> Chart {
   claim succeeds
     == (tx.role >= access.reviewer_role
-      and (old @charts).row(name)?.revision == based_on
+      and (old @charts).row(name) is some(was)
+      and was.revision == based_on
       and every label, _ in comparisons {
         names.is_visible(label) or (old self).is_on_some_revision(name, label)
       }
-      and (old @charts).row(name) is some(was)
       and (old self).traded_label(name, was, comparisons) is none)
 
   claim if fails { identical(self, old self) }

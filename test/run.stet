@@ -1,5 +1,5 @@
 // Tries the built server on real sockets and files, with the largest chart, one crowded night, the
-// longest history and a rename of every comparison star.
+// longest history, a rename of every comparison star and a revision that would undo the first.
 //
 // It runs in an empty folder, with the program's path in PROGRAM, a free port in PORT, and its
 // address in URL. Set ESTIMATES to log more, up to 999999, which with one correction is a whole
@@ -85,6 +85,19 @@ fn rename_every_star(api: web.Client, latest: Int) {
   }
 }
 
+// The first star to be renamed went from 499 to 500. Its old label has to be freed before a
+// revision can add it, and the trade is then found behind all of the other renames.
+fn try_to_undo_first_rename(api: web.Client) {
+  latest = api.get_json<Published>("/charts/X1").revision
+  freed = NewLabel { based_on: latest, from: longest_label(499), to: longest_label(0) }
+  based_on = api.post_json<Published>("/charts/X1/rename", json.encode(freed)).revision
+
+  revision = NewRevision { based_on, comparisons: largest_chart(0) }
+  request = web.Request { method: "POST", body: :json(json.encode(revision)) }
+  :response(reply) = api.send("/charts/X1/revisions", request) else panic("there was no reply")
+  if not reply.text().contains("undoes_rename") { panic("the revision wasn't refused") }
+}
+
 fn check_night(api: web.Client, average: Magnitude, measured: Int, excluded: Int) {
   began = Clock.monotonic()
   nights = api.get_json<Nights>("/stars/Mira/nights").nights
@@ -116,6 +129,7 @@ fn main() {
   // All of that is really on the disk.
   _ = exec.stop(server, :kill, 0s)
   server = start()
+  try_to_undo_first_rename(api)
   check_night(api, 39.999, count, excluded: 1)
   page = api.get_json<Estimates>("/stars/Mira/estimates?limit=1000")
   if page.estimates.size != 1_000 { panic("the largest page is short") }
