@@ -238,6 +238,15 @@ test "a correction's report is judged last, as a new one is, and may be of anoth
   })
 }
 
+test "a field that's sent twice makes a bad body, even in a correction's report" {
+  with_server(() => {
+    [e1, _, _, e4] = add_night_with_mistake()
+    report = mended_report().replace(`{"chart"`, `{"chart":"X1","chart"`)
+    for id in ["other", e1[..], e4[..]] { expect post_correction("cy", id, report).status() == 400 }
+    expect night() == "9.513 4 0 0 0"
+  })
+}
+
 fn send_keyed_correction(id: Str, number: Int) -> Reply {
   client("cy")
     .with_header("idempotency-key", "key-{number}")
