@@ -1,9 +1,10 @@
 # Notes
 
 ## Open questions
-- **Should a rename be refused if its new label is a dropped star's?** Today it's accepted, since the
-  ticket only refuses a label on the latest revision. The dropped star's estimates stay orphaned, and
-  it can't return until the other star is renamed again.
+- **May a saved star whose name has an invisible or blank character get another chart?** Today that
+  gets 400, as a new name would, though its charts can still be revised and used. If the character is a
+  no-break space, or another that NFKC makes a plain one, the clean spelling gets `similar_star` too, so
+  the star can get no new chart. If it's a blank such as U+2800, the clean spelling is a separate star.
 
 ## Rules that must always hold
 1. My report and its first magnitude stay exactly as they were saved, whatever happens later.
@@ -47,7 +48,8 @@
 - A revision gets `undoes_rename` even if the star has no estimates, or another star has had the label
   since. If it trades several labels, the message gives the one that was most recently renamed away.
 - A label that a revision adds brings back the star that was last dropped under it and hasn't
-  returned. If there's none, it's a new star. A rename never brings a star back.
+  returned. If there's none, it's a new star. A rename never brings a star back, and one that takes a
+  dropped star's label keeps that star from returning until it's renamed away again.
 - A rename's `from` gets 400 if it isn't a name at all, as a report's label does.
 - An observation's time needs an offset, is kept to the microsecond and is shown in UTC. It may be as
   old as the year 1, and at most five minutes ahead of the server's clock.
@@ -77,6 +79,7 @@
 - An action is refused for its body (400), its id (404), its caller (403), the standing (409) and the
   number of flags (409), in that order. But an observer who flags or unflags always gets 403. What's
   in a correction's report is judged after all of those, even if it's malformed.
+- A body that has a field twice, even in a correction's report, gets 400 as a bad body.
 - A reviewer may flag or unflag their own estimate.
 - A write that's repeated with its idempotency key gets its first reply, with the estimate as it was.
 - Any role from 1 up is a reviewer's, and reviewers may log estimates too. A change to the tokens file

@@ -63,7 +63,8 @@ The estimate was first 8.300, and the last reply is:
   The message gives the spelling to use. Case counts, and charts' names, labels and paths are compared
   exactly. Look-alike stars that an earlier build saved stay apart, and each may get more charts.
 - **If a revision drops a comparison star,** the estimates that used it are orphaned and leave the
-  averages. They return if a later revision adds the label that it last had.
+  averages. They return if a later revision adds the label that it last had, unless a star that has
+  taken that label since was dropped under it too, which returns instead.
 - **A renamed star keeps its estimates,** which follow its later magnitudes and renames. New reports
   use the new label. After a revision's checks, a `from` that isn't on the latest revision gets 422
   `unknown_comparison`, and a `to` that is on it gets 409 `label_in_use`. Every revision shows
@@ -102,6 +103,12 @@ NOTES.md has the smaller rules, and the open questions.
 - A label that a revision keeps means the same star. One that it restores brings back the star that
   was last dropped under it, so reviewers must give a different star a new label. It never means a star
   that was renamed from it, so if none was dropped under it, it's a new star.
+- A rename to a dropped star's label is accepted, and the dropped star's estimates stay orphaned.
+- Letters of different alphabets that look alike, such as the Latin and Cyrillic C, make different stars.
+- `/healthz` doesn't say whether anything can be saved.
+- A flood's estimates outlast its token. They slow their night, and can make it unreadable when memory
+  is nearly full.
+- Whoever is given a former user's name owns that user's estimates, so never reuse a name.
 - Estimates that were saved before standings existed open as `active`. A build from before standings
   or renames refuses data that uses them, so take a backup before you upgrade.
 
@@ -118,6 +125,8 @@ change as the server runs:
   other. So it has at most one replacement, and the two never both count.
 - Only a reviewer changes a chart. It starts at revision 1 and goes up by one, and each revision says
   who published it and when. Its earlier revisions are kept just as they were published.
+- A star's first chart is never saved if another star's name has the same plain form. That the plain
+  form is NFKC with single spaces is only tested.
 - A label goes on meaning the same comparison star until a reviewer renames a star from it or to it.
 
 Proved of the arithmetic:
@@ -136,12 +145,16 @@ Proved of today's routes:
 - An estimate is shown as it's saved, with a current result from its chart's latest revision. Any
   saved estimate is found by its id. A list that's asked for one standing shows no other.
 - Every revision of a chart can be read, and is the one that was asked for.
-- A reviewer's new chart is accepted exactly when its name is free. Their revision is accepted exactly
-  when it's based on the latest one, and each label passes the rule for new names or has been on the
-  chart before. Both are saved as they were sent.
-- A rename is accepted exactly when it meets the same conditions, and the latest revision has `from`
-  but not `to`. It changes that one label and no magnitude, and only a rename's revision has `renamed`.
-  A refused rename changes nothing.
+- A reviewer's new chart is accepted exactly when its name is free, and its star has a chart already
+  or shares its plain form with no star that has one.
+- Their revision is accepted exactly when it's based on the latest one, each label passes the rule for
+  new names or has been on the chart before, and it isn't found to undo a rename. That's only ever found
+  of one that both drops and adds a label, on a chart that has had a rename. That the search finds just
+  the revisions that do undo one is only tested.
+- A rename is accepted exactly when it's based on the latest revision, that has `from` but not `to`,
+  and `to` is a label that a revision could have. It changes that one label and no magnitude, and only a
+  rename's revision has `renamed`.
+- Charts and revisions are saved as they were sent. A refused chart, revision or rename changes nothing.
 - A rename changes no estimate's current magnitude or limit, and brings back no orphaned estimate.
 - A renamed star's estimates follow the magnitude that later revisions give its new label, and are
   orphaned while that label is missing. That's proved up to the chart's next rename of any star, and
@@ -175,6 +188,8 @@ Only tested:
 - Sign-in, the JSON of requests and replies, the rules for names and reasons, and idempotency keys.
 - Which status a refusal gets, and the order of the checks.
 - Which estimates or charts are on which page of their lists, and reading a chart's latest revision.
+- That a list refuses a query name that it doesn't take, and starts again for another list's cursor.
+- The spelling and the labels in the messages of `similar_star` and `undoes_rename`.
 - That a list with no `from` or `to` covers every night.
 - That a write's reply shows what it saved.
 - Which dropped star a label brings back after later renames, and that a renamed star keeps its place
@@ -190,4 +205,6 @@ were logged after both of their stars were renamed. Withdrawing them all with th
 380 MB. Averaging them all in one night took 1.5 s, or 2.2 s on a chart that has had a rename, and no
 memory to speak of. A page for one `standing` may have to read all of its list's excluded estimates,
 which took 2 s for a million. A report that's sent with an idempotency key takes about 1 KB more for a
-day. Each user may use 100,000 keys in a day, and a write with a further key gets 429.
+day. Each user may use 100,000 keys in a day, and a write with a further key gets 429. A revision that
+both drops and adds a label goes back through its chart's revisions if any was a rename, which took
+under 0.1 s for 100,000 renames.
