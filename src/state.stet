@@ -318,6 +318,12 @@ pub fn State.add_chart(
   claim if succeeds { result.star == star and result.comparisons == comparisons }
   claim if succeeds { result.renamed is none }
 
+  // A star's first chart is the only one with its plain form.
+  claim if succeeds and (old @charts).count_by(it => it.star, star) == 0 {
+    @charts.count_by(it => it.star, star) == 1
+      and @charts.count_by(it => it.plain_star, names.plain_form(star)) == 1
+  }
+
   check_is_reviewer(tx)
   if @charts.has(name) {
     fail error.conflict("A chart already has that name.", code: "chart_exists")
@@ -343,6 +349,9 @@ spec fn State.is_respelling(self, star: Str) -> Bool {
 // The existing star that a first chart of this one would split in two.
 fn State.similar_star(self, star: Str) -> Text? {
   claim (result is not none) == @is_respelling(star)
+  claim if result is none and @charts.count_by(it => it.star, star) == 0 {
+    @charts.count_by(it => it.plain_star, names.plain_form(star)) == 0
+  }
 
   plain = names.plain_form(star)
   if @charts.count_by(it => it.star, star) > 0 { return none }
