@@ -48,8 +48,8 @@
 - A revision gets `undoes_rename` even if the star has no estimates, or another star has had the label
   since. If it trades several labels, the message gives the one that was most recently renamed away.
 - A label that a revision adds brings back the star that was last dropped under it and hasn't
-  returned. If there's none, it's a new star. A rename never brings a star back, and one that takes a
-  dropped star's label keeps that star from returning until it's renamed away again.
+  returned. If there's none, it's a new star. A rename never brings a star back. If it gives a
+  dropped star's label to another, the dropped one can't return until that other is renamed again.
 - A rename's `from` gets 400 if it isn't a name at all, as a report's label does.
 - An observation's time needs an offset, is kept to the microsecond and is shown in UTC. It may be as
   old as the year 1, and at most five minutes ahead of the server's clock.

@@ -101,8 +101,8 @@ NOTES.md has the smaller rules, and the open questions.
 - Reports name no revision, so their labels are read on the latest one. If a renamed star's old label
   goes to another star, a report from an old copy of the chart is taken to mean that other star.
 - A label that a revision keeps means the same star. One that it restores brings back the star that
-  was last dropped under it, so reviewers must give a different star a new label. It never means a star
-  that was renamed from it, so if none was dropped under it, it's a new star.
+  was last dropped under it, so reviewers must give a different star a new label. If none was dropped
+  under it, it's a new star, and not the one that was renamed from it.
 - A rename to a dropped star's label is accepted, and the dropped star's estimates stay orphaned.
 - Letters of different alphabets that look alike, such as the Latin and Cyrillic C, make different stars.
 - `/healthz` doesn't say whether anything can be saved.
@@ -151,7 +151,7 @@ Proved of today's routes:
   new names or has been on the chart before, and it isn't found to undo a rename. That's only ever found
   of one that both drops and adds a label, on a chart that has had a rename. That the search finds just
   the revisions that do undo one is only tested.
-- A rename is accepted exactly when it's based on the latest revision, that has `from` but not `to`,
+- A rename is accepted exactly when it's based on the latest revision, which has `from` but not `to`,
   and `to` is a label that a revision could have. It changes that one label and no magnitude, and only a
   rename's revision has `renamed`.
 - Charts and revisions are saved as they were sent. A refused chart, revision or rename changes nothing.
