@@ -1,11 +1,5 @@
 # Notes
 
-## Open questions
-- **May a saved star whose name has an invisible or blank character get another chart?** Today that
-  gets 400, as a new name would, though its charts can still be revised and used. If the character is a
-  no-break space, or another that NFKC makes a plain one, the clean spelling gets `similar_star` too, so
-  the star can get no new chart. If it's a blank such as U+2800, the clean spelling is a separate star.
-
 ## Rules that must always hold
 1. My report and its first magnitude stay exactly as they were saved, whatever happens later.
 2. My estimate's magnitude lies the fraction that I reported of the way between my two comparison
@@ -31,56 +25,60 @@
 14. A list never ignores a filter that I sent, and no other list's cursor makes it skip estimates.
 
 ## Other rules
+These are the ones that neither SPEC.md nor README.md gives.
+
+### Numbers and times
 - Magnitudes run from -30 to 40. They and fractions have at most three decimal places, and a number
   with more is refused, not rounded, so that a saved report is the one that was sent.
 - Results are rounded to a thousandth, and a tie goes to the fainter magnitude.
 - An average is the arithmetic mean of the rounded magnitudes, not of fluxes, over all of the star's
-  charts and observers.
-- A report names two different comparison stars, in either order. If a revision reverses their order
-  or makes them equal, the estimate is still interpolated.
-- A report is computed on its chart's latest revision, whenever it was observed. It gets 422 if that
-  lacks one of its stars, or if there's no such chart.
-- A fainter-than report's limit follows revisions too. If its star is dropped, it's orphaned.
-- A report's labels mean the stars that had them when it was logged, and it's always shown with those
-  labels. A correction's report is a new one, so it uses the latest labels.
-- A rename frees its old label for another star, and keeps the star's place in the chart's order. To
-  undo it, rename the star back.
-- A revision gets `undoes_rename` even if the star has no estimates, or another star has had the label
-  since. If it trades several labels, the message gives the one that was most recently renamed away.
-- A label that a revision adds brings back the star that was last dropped under it and hasn't
-  returned. If there's none, it's a new star. A rename never brings a star back. If it gives a
-  dropped star's label to another, the dropped one can't return until that other is renamed again.
-- A rename's `from` gets 400 if it isn't a name at all, as a report's label does.
+  charts.
 - An observation's time needs an offset, is kept to the microsecond and is shown in UTC. It may be as
   old as the year 1, and at most five minutes ahead of the server's clock.
-- Two identical reports are two estimates, unless they share an idempotency key.
-- Names of stars, charts and comparison stars are 1 to 64 bytes of printable text, with no slash or
-  outer spaces, and aren't "." or "..". They're compared exactly: "u Her" isn't "U Her".
+
+### Names
+- Wherever it's sent, a name of a star, a chart or a comparison star is 1 to 64 bytes of printable
+  text, with no slash or outer spaces, and isn't "." or "..". Anything else in a body gets 400.
+- A new name also can't have an invisible, private or unassigned character, any space but the plain
+  one, or the blanks U+2800, U+13441, U+13442, U+16FE4 and U+1D159. A label that its chart has ever had
+  isn't new. A new chart's name and star also can't have "." or ".." as a whole part between
+  semicolons or backslashes, as "..;" and "a;." do, since no path could name them.
 - If several saved stars look like a new chart's, `similar_star` gives the spelling on the first of
   their charts by name.
-- A new name can't have an invisible, private or unassigned character, any space but the plain one,
-  or the blanks U+2800, U+13441, U+13442, U+16FE4 and U+1D159. A chart that already has such a name
-  keeps it, and may use again any label that it has had.
-- A new chart's name and its star's can't have "." or ".." as a whole part between semicolons or
-  backslashes, as "..;" and "a;." do, since no path could name them.
-- A chart keeps its name and its star, and is never removed. It has up to 500 comparison stars, and a
-  revision with none withdraws it until the next. A star with no chart gets 404.
-- A page of charts or estimates ends early if its items are large, so only a null `next` ends a list.
-  Those lists take a malformed cursor, or another list's, star's or observer's, as the first page.
-- A cursor is a place in its list, so begin again without one if you change `from`, `to` or `standing`.
-- A cursor of nights is just a date, whichever star it came from, and a malformed one gets 400.
-- A list judges its query's values first, then its names, and then whether its star exists. `field`
-  gives the first unknown name. Routes that aren't lists ignore a query.
-- An empty `standing` is the same as none, and lists every standing.
-- Each user may log 1,000,000 estimates, counting corrections and whatever their standing. The other
-  actions need no quota. A request's body may be 64 KiB.
+
+### Charts and labels
+- A chart is never removed. It has up to 500 comparison stars, and a revision with none withdraws it
+  until the next. A star with no chart gets 404.
+- A rename frees its old label for another star, and keeps the star's place in the chart's order.
+- A revision gets `undoes_rename` even if the star has no estimates, or another star has had the label
+  since. If it trades several labels, the message gives the one that was most recently renamed away.
+
+### Reports and actions
+- A report names two different comparison stars, in either order. If a revision reverses their order
+  or makes them equal, the estimate is still interpolated.
+- A report, even a correction's, gets 422 if there's no such chart, or if the latest revision lacks one
+  of its labels, whenever it was observed. It's always shown with the labels that were sent.
+- A fainter-than report's limit follows revisions, and is orphaned, just as a magnitude is.
+- Two identical reports are two estimates, unless they share an idempotency key. A write that's
+  repeated with its key gets its first reply, with the estimate as it was then.
+- An estimate uses up quota whatever its standing, and a correction is the only action that needs any.
 - A reason is kept as it was sent, even if it's only spaces. The control characters that it can't have
   are Unicode's: U+0000 to U+001F and U+007F to U+009F.
 - An action is refused for its body (400), its id (404), its caller (403), the standing (409) and the
   number of flags (409), in that order. But an observer who flags or unflags always gets 403. What's
-  in a correction's report is judged after all of those, even if it's malformed.
-- A body that has a field twice, even in a correction's report, gets 400 as a bad body.
-- A reviewer may flag or unflag their own estimate.
-- A write that's repeated with its idempotency key gets its first reply, with the estimate as it was.
-- Any role from 1 up is a reviewer's, and reviewers may log estimates too. A change to the tokens file
-  takes effect when the server restarts.
+  in a correction's report is judged after all of those, even if it's malformed, except that a field
+  that's sent twice makes a bad body.
+
+### Lists
+- Only lists read a query. They judge its values first, then its names, of which `field` gives the
+  first unknown one, and then whether their star exists. An empty `standing` lists every standing.
+- A cursor is a place in its list, so begin again without one if you change `from`, `to` or `standing`.
+  A cursor of nights is just a date, which works for any star, and a malformed one gets 400. The other
+  lists give their first page for a cursor that's malformed, is another list's, star's or observer's,
+  or is from a build that didn't tell those apart.
+- A page of charts or estimates ends early if its items are large, so only a null `next` ends a list.
+
+### Users and requests
+- Any role from 1 up is a reviewer's. Reviewers may log estimates too, and flag or unflag their own.
+- A change to the tokens file takes effect when the server restarts.
+- A request's body may be 64 KiB.

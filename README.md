@@ -63,8 +63,8 @@ The estimate was first 8.300, and the last reply is:
   The message gives the spelling to use. Case counts, and charts' names, labels and paths are compared
   exactly. Look-alike stars that an earlier build saved stay apart, and each may get more charts.
 - **If a revision drops a comparison star,** the estimates that used it are orphaned and leave the
-  averages. They return if a later revision adds the label that it last had, unless a star that has
-  taken that label since was dropped under it too, which returns instead.
+  averages. A label that a later revision adds brings back the star that was last dropped under it and
+  hasn't returned. If there's none, it's a new star, even if another was renamed from that label.
 - **A renamed star keeps its estimates,** which follow its later magnitudes and renames. New reports
   use the new label. After a revision's checks, a `from` that isn't on the latest revision gets 422
   `unknown_comparison`, and a `to` that is on it gets 409 `label_in_use`. Every revision shows
@@ -82,11 +82,10 @@ The estimate was first 8.300, and the last reply is:
 - **Lists** take a `limit` (100, or up to 1,000), and the last page's `next` as `cursor`. A star's
   lists and `/my/estimates` also take `from` and `to`, which are nights, and include both. Both lists
   of estimates take `standing`, to show only that one. A name that the list doesn't take gets 400
-  `unknown_name`, even if its value is empty, and `field` says which. A list of estimates takes
-  another list's cursor, or one from a build that didn't tell them apart, as the first page.
+  `unknown_name`, even if its value is empty, and `field` says which.
 - **To retry a write safely,** send an `Idempotency-Key` header. A key lasts for a day.
 
-NOTES.md has the smaller rules, and the open questions.
+NOTES.md has the rules that must always hold, and the smaller ones that aren't given here.
 
 ## Limits
 - Nights end at noon UTC everywhere, which can split an Australian evening.
@@ -100,10 +99,14 @@ NOTES.md has the smaller rules, and the open questions.
 - A chart keeps its name and star. Observers can correct their reports onto another chart.
 - Reports name no revision, so their labels are read on the latest one. If a renamed star's old label
   goes to another star, a report from an old copy of the chart is taken to mean that other star.
-- A label that a revision keeps means the same star. One that it restores brings back the star that
-  was last dropped under it, so reviewers must give a different star a new label. If none was dropped
-  under it, it's a new star, and not the one that was renamed from it.
-- A rename to a dropped star's label is accepted, and the dropped star's estimates stay orphaned.
+- A label that a revision keeps or restores means the same star, so reviewers must give a different
+  star a new label.
+- A rename never brings a dropped star back. One to a dropped star's label is accepted, and that star's
+  estimates then stay orphaned until the other is renamed again and a revision restores the label.
+- A star that an earlier build saved with an invisible or blank character in its name gets no further
+  chart (400), though its charts can still be revised and used. If NFKC makes that character a plain
+  one, as it does a no-break space, the clean spelling is refused too, as `similar_star`. Otherwise, as
+  with the blank U+2800, the clean spelling is a separate star with nights of its own.
 - Letters of different alphabets that look alike, such as the Latin and Cyrillic C, make different stars.
 - `/healthz` doesn't say whether anything can be saved.
 - A flood's estimates outlast its token. They slow their night, and can make it unreadable when memory
