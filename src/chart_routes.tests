@@ -2,9 +2,10 @@ import codec
 import json
 import tasks
 import unicode
-import server/scenarios { anonymous, kill, start }
+import server/scenarios { anonymous }
 import ./scenes {
-  add_usual_chart, client, post_chart, post_empty_chart, post_rename, post_revision, with_server,
+  add_usual_chart, client, crash_and_restart, post_chart, post_empty_chart, post_rename,
+  post_revision, with_server,
 }
 
 with scenarios
@@ -36,8 +37,7 @@ test "nobody else can publish a chart" {
 test "a chart's name is still taken after a crash" {
   with_server(() => {
     add_usual_chart()
-    kill()
-    start([])
+    crash_and_restart()
     reply = post_chart("rex", "X1", "Mira", `{"A":3}`)
     expect reply.status() == 409 and reply.text_at("error") == "chart_exists"
   })
@@ -151,13 +151,13 @@ test "a name is accepted just if it can be used in a path" {
     }
 
     for name in names {
-      (bo, segment) = (client("bo"), name.percent_encode())
-      if name.contains("/") or bo.get("/charts/{segment}").status() == 400 {
+      (dee, segment) = (client("dee"), name.percent_encode())
+      if name.contains("/") or dee.get("/charts/{segment}").status() == 400 {
         expect post_empty_chart(name, name).status() == 400
       } else {
         expect post_empty_chart(name, name).status() == 201
-        expect bo.get("/charts/{segment}").text_at("name") == name
-        expect bo.get("/stars/{segment}/nights").status() == 200
+        expect dee.get("/charts/{segment}").text_at("name") == name
+        expect dee.get("/stars/{segment}/nights").status() == 200
       }
     }
   })
@@ -184,7 +184,7 @@ test "a new name can't have a blank in place of a space" {
     expect post_revision("rita", "X1", 1, "\{\"A\":8,\"B{blank}\":9}").status() == 400
     expect post_rename("rita", "X1", 1, "A", blank).status() == 400
 
-    charts = client("bo").get("/charts")
+    charts = client("dee").get("/charts")
     expect charts.int_at("charts.size") == 1 and charts.int_at("charts.0.revision") == 1
   })
 }
@@ -199,7 +199,7 @@ fn samples_of(property: Str) -> List<Char> {
 // as a rename's.
 fn statuses_as_new_name(text: Str) -> List<Int> {
   comparisons = json.object().put(text, 8).finish()
-  revision = client("bo").get("/charts/X1").int_at("revision")
+  revision = client("dee").get("/charts/X1").int_at("revision")
   to_rename = "rename-{codec.hex(text)}"
   expect post_chart("rita", to_rename, "Mira", `{"A":8}`).status() == 201
   [

@@ -1,7 +1,8 @@
-import server/scenarios { kill, start }
+import server/scenarios
 import ./scenes {
-  add_night_with_mistake, add_usual_chart, between, client, fainter_than, log_report, post_action,
-  post_chart, post_correction, post_report, post_revision, report_json, with_server,
+  add_night_with_mistake, add_usual_chart, between, client, crash_and_restart, fainter_than,
+  log_report, post_action, post_chart, post_correction, post_report, post_revision, report_json,
+  with_server,
 }
 
 with scenarios
@@ -17,8 +18,8 @@ test "an estimate is interpolated, and anyone who is signed in can read it" {
       == `{"revision":1,"status":"measured","magnitude":9.313,"fainter_than":null}`
     expect reply.json_at("current") == reply.json_at("first")
 
-    expect client("bo").get("/estimates/{reply.text_at("id")}").body == reply.body
-    expect client("bo").get("/estimates/other").status() == 404
+    expect client("dee").get("/estimates/{reply.text_at("id")}").body == reply.body
+    expect client("dee").get("/estimates/other").status() == 404
   })
 }
 
@@ -102,7 +103,7 @@ test "a star's estimates are listed in the order they were observed, by night an
     reading = fainter_than("A")
     _ = log_report("ann", reading, chart: "X2")
     late = log_report("ann", reading, at: "2027-02-02T12:00:00Z")
-    early = log_report("bo", reading, at: "1896-12-11T20:00:00Z")
+    early = log_report("dee", reading, at: "1896-12-11T20:00:00Z")
     middle = log_report("ann", reading, at: "2027-02-02T11:59:59Z")
 
     (ann, path) = (client("ann"), "/stars/SS%20Cyg/estimates")
@@ -178,10 +179,7 @@ test "another star's or observer's cursor gives the first page, and still works 
     (ann, bob) = (client("ann"), client("bob"))
     of_star = ann.get("/stars/SS%20Cyg/estimates?limit=1").text_at("next")
     of_bob = bob.get("/my/estimates?limit=1").text_at("next")
-    if each(false, true) {
-      kill()
-      start([])
-    }
+    if each(false, true) { crash_and_restart() }
 
     of_mira = ann.get("/stars/Mira/estimates?cursor={of_star}")
     expect listed_ids(of_mira) == cys and of_mira.json_at("next") == "null"
@@ -194,7 +192,7 @@ test "another star's or observer's cursor gives the first page, and still works 
 test "no list's cursor makes another list skip an estimate" {
   with_server(() => {
     // One name begins with the other, and each is both a star's and an observer's.
-    names = ["bo", "bob"]
+    names = ["ann", "anna"]
     for name in names {
       expect post_chart("rita", name, name, `{"A":8}`).status() == 201
     }
@@ -208,7 +206,7 @@ test "no list's cursor makes another list skip an estimate" {
     }
 
     lists = names.map(name => (name, "/my/estimates?standing={standing}"))
-      + names.map(name => ("ann", "/stars/{name}/estimates?standing={standing}"))
+      + names.map(name => ("dee", "/stars/{name}/estimates?standing={standing}"))
 
     for at, (by, path) in lists {
       whole = listed_ids(client(by).get(path))

@@ -4,7 +4,7 @@ import server/access_test { Customer }
 import server/request_search
 import server/scenarios { Reply, anonymous }
 import ./scenes {
-  add_usual_chart, between, client, fainter_than, last_evening, log_report, post_action, post_chart,
+  add_usual_chart, between, client, fainter_than, log_report, nights_page, post_action, post_chart,
   post_correction, post_rename, post_revision, report_json, with_server,
 }
 
@@ -24,7 +24,7 @@ test "every route but the health check needs a token" {
         "/stars/SS%20Cyg/estimates",
         "/stars/SS%20Cyg/nights",
       ] {
-        expect client("bo").get(path).status() == 200 and caller.get(path).status() == 401
+        expect client("dee").get(path).status() == 200 and caller.get(path).status() == 401
       }
 
       for path in ["/charts", "/charts/X1/revisions", "/charts/X1/rename", "/estimates"] {
@@ -47,7 +47,7 @@ test "a page has from 1 to 1,000 items" {
       "/charts", "/my/estimates", "/stars/SS%20Cyg/estimates", "/stars/SS%20Cyg/nights",
     ] {
       for (limit, status) in [(0, 400), (1, 200), (1_000, 200), (1_001, 400)] {
-        expect client("bo").get("{path}?limit={limit}").status() == status
+        expect client("dee").get("{path}?limit={limit}").status() == status
       }
     }
   })
@@ -56,7 +56,7 @@ test "a page has from 1 to 1,000 items" {
 test "a report can't name its own observer" {
   with_server(() => {
     add_usual_chart()
-    forged = report_json(fainter_than("A")).replace(`{"chart"`, `{"observer":"bo","chart"`)
+    forged = report_json(fainter_than("A")).replace(`{"chart"`, `{"observer":"dee","chart"`)
     expect client("ann").post("/estimates", forged).status() == 400
   })
 }
@@ -69,15 +69,13 @@ test "one name can be a chart's, its star's and a comparison star's" {
     id = log_report("ann", between(name, "B", "0.5"), chart: name)
     expect post_revision("rita", segment, 1, "\{\"{name}\":10,\"B\":9}").status() == 201
 
-    bo = client("bo")
-    expect bo.get("/charts/{segment}").text_at("star") == name
-    expect bo.get("/charts/{segment}/revisions/1").int_at("revision") == 1
-    expect bo.get("/stars/{segment}/estimates").text_at("estimates.0.id") == id
-    expect bo.get("/stars/{segment}/nights").json_at("nights.0.average") == "9.500"
+    dee = client("dee")
+    expect dee.get("/charts/{segment}").text_at("star") == name
+    expect dee.get("/charts/{segment}/revisions/1").int_at("revision") == 1
+    expect dee.get("/stars/{segment}/estimates").text_at("estimates.0.id") == id
+    expect dee.get("/stars/{segment}/nights").json_at("nights.0.average") == "9.500"
   })
 }
-
-fn usual_night() -> Reply { client("bo").get("/stars/SS%20Cyg/nights") }
 
 test "reports and reads that race with a revision each see one revision whole" {
   with_server(() => {
@@ -87,9 +85,9 @@ test "reports and reads that race with a revision each see one revision whole" {
     (ids, revised, during) = simulate(
       only: [],
       () => tasks.all(
-        () => tasks.map_index(2, i => log_report(["ann", "bo"][i], reading)),
+        () => tasks.map_index(2, i => log_report(["ann", "dee"][i], reading)),
         () => post_revision("rita", "X1", 1, `{"A":10,"B":11}`),
-        () => usual_night(),
+        () => nights_page(),
       ),
     )
 
@@ -102,8 +100,8 @@ test "reports and reads that race with a revision each see one revision whole" {
       expect shown.json_at("current.magnitude") == "10.500"
     }
 
-    expect usual_night().json_at("nights.0.average") == "10.500"
-    expect usual_night().int_at("nights.0.measured") == 3
+    expect nights_page().json_at("nights.0.average") == "10.500"
+    expect nights_page().int_at("nights.0.measured") == 3
   })
 }
 
@@ -117,13 +115,13 @@ test "another observer's idempotency key doesn't swallow my report" {
   with_server(() => {
     add_usual_chart()
     first = send_keyed_report(1)
-    second = client("bo")
+    second = client("dee")
       .with_header("idempotency-key", "key-1")
       .post("/estimates", report_json(between("A", "B", "0.5")))
 
-    expect first.text_at("observer") == "ann" and second.text_at("observer") == "bo"
+    expect first.text_at("observer") == "ann" and second.text_at("observer") == "dee"
     expect send_keyed_report(1).body == first.body
-    expect usual_night().int_at("nights.0.measured") == 2
+    expect nights_page().int_at("nights.0.measured") == 2
   })
 }
 
@@ -134,12 +132,12 @@ test "whatever fails, an acknowledged report is kept and a retry doesn't count i
     replies = simulate(() => tasks.map_index(3, i => send_keyed_report(i)))
     for reply in replies {
       if reply.end is :status(201) {
-        expect client("bo").get("/estimates/{reply.text_at("id")}").body == reply.body
+        expect client("dee").get("/estimates/{reply.text_at("id")}").body == reply.body
       }
     }
 
     expect tasks.map_index(3, i => send_keyed_report(i)).all(reply => reply.status() == 201)
-    expect usual_night().int_at("nights.0.measured") == 3
+    expect nights_page().int_at("nights.0.measured") == 3
   })
 }
 
@@ -149,15 +147,15 @@ test "whatever fails, a revision moves the chart, its estimates and their averag
     id = log_report("ann", between("A", "B", "0.5"))
     reply = simulate(() => post_revision("rita", "X1", 1, `{"A":10,"B":11}`))
 
-    revision = client("bo").get("/charts/X1").int_at("revision")
+    revision = client("dee").get("/charts/X1").int_at("revision")
     if reply.end is :status(201) { expect revision == 2 }
 
     expected = if revision == 1 { "8.500" } else { "10.500" }
-    shown = client("bo").get("/estimates/{id}")
+    shown = client("dee").get("/estimates/{id}")
     expect shown.json_at("current.magnitude") == expected
       and shown.json_at("first.magnitude") == "8.500"
-    expect usual_night().json_at("nights.0.average") == expected
-    expect client("bo").get("/charts/X1/revisions/1").json_at("comparisons.A") == "8.000"
+    expect nights_page().json_at("nights.0.average") == expected
+    expect client("dee").get("/charts/X1/revisions/1").json_at("comparisons.A") == "8.000"
   })
 }
 

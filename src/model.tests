@@ -1,10 +1,10 @@
 // Compares the server with a plain model, which is written from the spec and calls none of the
 // server's code. Unlike the server, it rewrites each estimate when its chart is revised.
 import json
-import server/scenarios { Reply, kill, start }
+import server/scenarios { Reply }
 import ./scenes {
-  between, client, fainter_than, post_action, post_chart, post_correction, post_rename,
-  post_revision, report_json, with_server,
+  between, client, crash_and_restart, fainter_than, post_action, post_chart, post_correction,
+  post_rename, post_revision, report_json, with_server,
 }
 
 // There are three charts, each with up to three comparison stars. Magnitudes and fractions are in
@@ -21,7 +21,7 @@ const star_of_chart: [Str] = ["Mira", "Mira", "Algol"]
 
 data Sighting { chart: OneOfThree, hour: Hour, from: OneOfThree, share: Share, was_seen: Bool }
 
-type Person = bo | rita            // Both observe, and rita is also a reviewer.
+type Person = dee | rita           // Both observe, and rita is also a reviewer.
 type Pick = Int where 0 <= it < 6  // Actions go to the first few estimates, so that they pile up.
 
 table Verb | standing: Str {
@@ -250,7 +250,7 @@ fn Model.publish(edit self, chart: Int, stars: Stars, comparisons: Str, renamed:
 
 fn Model.check_estimates(self) {
   for entry in @entries {
-    shown = client("bo").get("/estimates/{entry.id}")
+    shown = client("dee").get("/estimates/{entry.id}")
     field = if entry.sighting.was_seen { "magnitude" } else { "fainter_than" }
     expect shown.json_at("first.{field}") == decimal(entry.first)
     expect shown.json_at("current.{field}") == decimal(entry.current)
@@ -264,7 +264,7 @@ fn Model.check_estimates(self) {
 }
 
 fn Model.check_nights(self, star: Str) {
-  page = client("bo").get("/stars/{star}/nights")
+  page = client("dee").get("/stars/{star}/nights")
   var listed = 0
   for (night, noon) in [("2027-01-31", -12), ("2027-02-01", 12), ("2027-02-02", 36)] {
     entries = @entries.filter(entry => {
@@ -290,7 +290,7 @@ fn Model.check_nights(self, star: Str) {
 
 fn Model.check_history(self) {
   for published in @history {
-    shown = client("bo").get("/charts/{published.chart}/revisions/{published.revision}")
+    shown = client("dee").get("/charts/{published.chart}/revisions/{published.revision}")
     expect shown.int_at("revision") == published.revision
     expect shown.json_at("comparisons") == published.comparisons
     expect shown.json_at("renamed") == published.renamed
@@ -301,7 +301,7 @@ fn Model.check_history(self) {
 fn across_pages(path: Str, list: Str, field: Str, limit: Int) -> List<Text> {
   var found = List<Text>(), cursor = ""
   loop {
-    page = client("bo").get("{path}&limit={limit}&cursor={cursor}")
+    page = client("dee").get("{path}&limit={limit}&cursor={cursor}")
     size = page.int_at("{list}.size")
     for i in 0..size { found.push(page.text_at("{list}.{i}.{field}")) }
     if page.json_at("next") == "null" {
@@ -344,7 +344,7 @@ fn Model.check_pages(self, from: Int, to: Int, limit: Int) {
     check_list("/stars/{star}/estimates?{range}", entries, limit)
   }
 
-  mine = @observed_in(from, to).filter(entry => entry.observer == "bo")
+  mine = @observed_in(from, to).filter(entry => entry.observer == "dee")
   check_list("/my/estimates?{range}", mine, limit)
 }
 
@@ -371,7 +371,7 @@ test "the server agrees with the model after any reports, actions, revisions and
 ) with scenarios {
   with_server(() => {
     var model = add_charts()
-    model.log("bo", opening)  // so that there's always an estimate to act on
+    model.log("dee", opening)  // so that there's always an estimate to act on
     for step in steps {
       match step {
         :log(by, sighting) => model.log(by.name, sighting)
@@ -379,10 +379,7 @@ test "the server agrees with the model after any reports, actions, revisions and
         :correct(by, pick, sighting) => model.correct(by.name, pick, sighting)
         :revise(chart, stars) => model.revise(chart, stars)
         :rename(chart, label, new_label) => model.rename(chart, label, new_label)
-        :crash => {
-          kill()
-          start([])
-        }
+        :crash => crash_and_restart()
       }
     }
 
@@ -410,7 +407,7 @@ test "the server agrees with the model as labels pass from star to star" (
         model.revise(0, stars)
       }
 
-      model.log("bo", Sighting { ..sighting, chart: 0 })
+      model.log("dee", Sighting { ..sighting, chart: 0 })
       model.check_nights("Mira")
     }
 
@@ -428,7 +425,7 @@ test "the server agrees with the model as revisions trade renamed stars' labels"
     var model = add_charts()
     for step, (renamed, traded, sighting) in steps {
       if model.charts[0].find(none) is some(free) { model.rename(0, renamed, free) }
-      model.log("bo", Sighting { ..sighting, chart: 0 })
+      model.log("dee", Sighting { ..sighting, chart: 0 })
 
       var stars = copy model.charts[0]
       if stars.find(none) is some(free) { stars[free] = step * 1_000 }

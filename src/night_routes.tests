@@ -1,14 +1,10 @@
 import server/scenarios
 import ./scenes {
-  add_usual_chart, between, client, fainter_than, log_report, post_chart, post_revision,
-  with_server,
+  add_usual_chart, between, client, fainter_than, log_report, nights_page, post_chart,
+  post_revision, with_server,
 }
 
 with scenarios
-
-fn nights_page(query: Str = "") -> scenarios.Reply {
-  client("bo").get("/stars/SS%20Cyg/nights{query}")
-}
 
 test "a night's average takes in every observer and chart of its star, and no limits" {
   with_server(() => {
@@ -18,12 +14,12 @@ test "a night's average takes in every observer and chart of its star, and no li
     expect nights_page().body == `{"nights":[],"next":null}`
 
     _ = log_report("ann", between("A", "B", "0.2"), at: "2027-02-01T12:00:00Z")
-    _ = log_report("bo", between("A", "B", "0.4"), at: "2027-02-02T11:59:59.999999Z", chart: "X2")
-    _ = log_report("bo", fainter_than("C"), at: "2027-02-01T22:00:00Z")
-    _ = log_report("bo", between("A", "B", "0.5"), at: "2027-02-01T22:00:00Z", chart: "M1")
+    _ = log_report("dee", between("A", "B", "0.4"), at: "2027-02-02T11:59:59.999999Z", chart: "X2")
+    _ = log_report("dee", fainter_than("C"), at: "2027-02-01T22:00:00Z")
+    _ = log_report("dee", between("A", "B", "0.5"), at: "2027-02-01T22:00:00Z", chart: "M1")
     expect nights_page().json_at("nights")
       == `[{"night":"2027-02-01","average":8.800,"measured":2,"limits":1,"orphaned":0,"excluded":0}]`
-    expect client("bo").get("/stars/Algol/nights").status() == 404
+    expect client("dee").get("/stars/Algol/nights").status() == 404
   })
 }
 
@@ -40,7 +36,7 @@ test "an average follows its chart's revisions, and leaves out orphaned estimate
   with_server(() => {
     add_usual_chart()
     _ = log_report("ann", between("A", "B", "0.5"))
-    _ = log_report("bo", between("A", "C", "0.2"))
+    _ = log_report("dee", between("A", "C", "0.2"))
     expect nights_page().json_at("nights.0.average") == "8.600"
 
     for index, (comparisons, average, orphaned) in [

@@ -1,9 +1,10 @@
 // Tests of renaming a comparison star, through the server.
 import tasks
-import server/scenarios { Reply, kill, start }
+import server/scenarios { Reply }
 import ./scenes {
-  between, client, fainter_than, log_report, post_action, post_chart, post_correction, report_json,
-  post_rename, post_report, post_revision, rename_json, refusal, with_server,
+  between, client, crash_and_restart, fainter_than, log_report, night, post_action, post_chart,
+  post_correction, post_rename, post_report, post_revision, refusal, rename_json, report_json,
+  shown, with_server,
 }
 
 with scenarios
@@ -20,17 +21,9 @@ fn add_night() -> [Text; 3] {
   ]
 }
 
-fn chart() -> Reply { client("bo").get("/charts/X1") }
-fn shown(id: Str) -> Reply { client("bo").get("/estimates/{id}") }
+fn chart() -> Reply { client("dee").get("/charts/X1") }
 fn magnitude(id: Str) -> Text { shown(id).json_at("current.magnitude") }
 fn limit(id: Str) -> Text { shown(id).json_at("current.fainter_than") }
-
-// The night's average, and then its `measured`, `limits`, `orphaned` and `excluded`.
-fn night() -> Text {
-  page = client("bo").get("/stars/SS%20Cyg/nights")
-  fields = ["average", "measured", "limits", "orphaned", "excluded"]
-  fields.map(field => page.json_at("nights.0.{field}")).join(" ")
-}
 
 fn rename(from: Str, to: Str, by: Str = "rita") {
   expect post_rename(by, "X1", chart().int_at("revision"), from, to).status() == 201
@@ -48,13 +41,10 @@ test "a rename publishes a revision, and moves no magnitude, even after a restar
     expect reply.status() == 201 and reply.int_at("revision") == 2
     expect reply.json_at("comparisons") == `{"84":8.400,"B":8.900,"C":11.900}`
     expect reply.json_at("renamed") == `{"from":"A","to":"84"}`
-    if each(false, true) {
-      kill()
-      start([])
-    }
+    if each(false, true) { crash_and_restart() }
 
     expect chart().body == reply.body
-    expect client("bo").get("/charts").json_at("charts.0") == reply.body
+    expect client("dee").get("/charts").json_at("charts.0") == reply.body
     expect magnitude(e1) == "8.600" and shown(e1).int_at("current.revision") == 2
     for field in ["report", "first"] { expect shown(e1).json_at(field) == logged.json_at(field) }
     expect night() == "8.625 2 1 0 0"
@@ -67,7 +57,7 @@ test "estimates follow a renamed star's later magnitudes" {
     rename("A", "84")
     revise(`{"84":8.5,"B":8.9,"C":11.9}`)
     expect chart().int_at("revision") == 3
-    expect [1, 2, 3].map(n => client("bo").get("/charts/X1/revisions/{n}").json_at("renamed"))
+    expect [1, 2, 3].map(n => client("dee").get("/charts/X1/revisions/{n}").json_at("renamed"))
       == ["null", `{"from":"A","to":"84"}`, "null"]
     expect magnitude(e1) == "8.660" and magnitude(e2) == "8.700"
     expect night() == "8.680 2 1 0 0"
@@ -235,10 +225,7 @@ test "a revision can't undo a rename, but another rename can" {
     expect try_revision("\{\"A\":8.4,\"B\u{200b}\":8.9}").status() == 400
 
     rename("84", "85")
-    if each(false, true) {
-      kill()
-      start([])
-    }
+    if each(false, true) { crash_and_restart() }
 
     for label in [`"A"`, `"84"`] {
       reply = try_revision(as_at_first.replace(`"A"`, label))

@@ -1,11 +1,12 @@
 // Helpers for tests that run the real server on a simulated network, disk and clock. A scene begins
 // on 2027-03-01, just after 09:00 UTC.
 import json
-import server/scenarios { Reply, TestClient, as_user }
+import server/scenarios { Reply, TestClient, as_user, kill, start }
 import ./main
 
-// The access test needs people of its own for each of its two customers.
-const observers: [Str] = ["ann", "bo", "bob", "cy", "avocet-observer", "bittern-observer"]
+// Ann, bob and cy log most of the estimates, and dee reads them. Anna is for the test of a name
+// that begins with another. The access test needs people of its own for each of its two customers.
+const observers: [Str] = ["ann", "anna", "bob", "cy", "dee", "avocet-observer", "bittern-observer"]
 const reviewers: [Str] = ["rita", "rex", "avocet-reviewer", "bittern-reviewer"]
 
 fn token_lines(names: [Str], role: Int) -> Text {
@@ -15,6 +16,11 @@ fn token_lines(names: [Str], role: Int) -> Text {
 pub fn with_server(scene: fn()) {
   tokens = token_lines(observers, 0) + token_lines(reviewers, 1) + token_lines(["chief"], 2)
   scenarios.run(main.main, files: [("tokens.txt", tokens)], scene)
+}
+
+pub fn crash_and_restart() {
+  kill()
+  start([])
 }
 
 pub fn client(name: Str) -> TestClient {
@@ -96,4 +102,15 @@ pub fn correction_json(report: Str) -> Text { "\{\"reason\":\"wrong labels\",\"r
 
 pub fn post_correction(by: Str, id: Str, report: Str) -> Reply {
   client(by).post("/estimates/{id}/correct", correction_json(report))
+}
+
+pub fn shown(id: Str) -> Reply { client("dee").get("/estimates/{id}") }
+
+pub fn nights_page(query: Str = "") -> Reply { client("dee").get("/stars/SS%20Cyg/nights{query}") }
+
+// The `average`, `measured`, `limits`, `orphaned` and `excluded` of one of SS Cyg's nights.
+pub fn night(date: Str = "2026-12-01") -> Text {
+  page = nights_page("?from={date}&to={date}")
+  fields = ["average", "measured", "limits", "orphaned", "excluded"]
+  fields.map(field => page.json_at("nights.0.{field}")).join(" ")
 }

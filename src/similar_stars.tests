@@ -1,8 +1,9 @@
 // Tests of a new chart whose star is spelled like another, through the server.
 import tasks
-import server/scenarios { Reply, kill, start }
+import server/scenarios { Reply }
 import ./scenes {
-  add_usual_chart, between, client, log_report, post_chart, post_empty_chart, refusal, with_server,
+  add_usual_chart, between, client, crash_and_restart, log_report, post_chart, post_empty_chart,
+  refusal, with_server,
 }
 
 with scenarios
@@ -15,19 +16,16 @@ fn publish(name: Str, star: Str) -> Reply { post_chart("rita", name, star, `{"A"
 test "another encoding of a star's name is refused, so its night has one average" {
   with_server(() => {
     expect publish("M1", with_mu).status() == 201
-    if each(false, true) {
-      kill()
-      start([])
-    }
+    if each(false, true) { crash_and_restart() }
 
     reply = publish("M2", with_micro)
     expect refusal(reply) == "409 similar_star" and reply.text_at("message").contains(with_mu)
-    expect client("bo").get("/charts/M2").status() == 404
+    expect client("dee").get("/charts/M2").status() == 404
 
     expect publish("M2", with_mu).status() == 201
     _ = log_report("ann", between("A", "B", "0.4"), chart: "M1")
     _ = log_report("bob", between("A", "B", "0.8"), chart: "M2")
-    nights = client("bo").get("/stars/{with_mu.percent_encode()}/nights")
+    nights = client("dee").get("/stars/{with_mu.percent_encode()}/nights")
     expect nights.json_at("nights.0.average") == "8.700"
   })
 }
@@ -58,7 +56,7 @@ test "charts' names, labels and paths are compared exactly" {
       expect post_chart("rita", name, with_mu, `{"A 1":8,"A  1":9}`).status() == 201
     }
 
-    expect client("bo").get("/stars/{with_micro.percent_encode()}/nights").status() == 404
+    expect client("dee").get("/stars/{with_micro.percent_encode()}/nights").status() == 404
   })
 }
 
@@ -69,7 +67,7 @@ test "of two spellings that are published at once, one is refused" {
     })
 
     expect replies.map(reply => reply.status()).sorted() == [201, 409]
-    expect client("bo").get("/charts").int_at("charts.size") == 1
+    expect client("dee").get("/charts").int_at("charts.size") == 1
   })
 }
 
@@ -100,7 +98,7 @@ test "however they're spelled, each star is published under its first spelling a
         expect reply.status() == 201
       } else {
         expect refusal(reply) == "409 similar_star" and reply.text_at("message").contains(first)
-        expect client("bo").get("/charts/{index}").status() == 404
+        expect client("dee").get("/charts/{index}").status() == 404
       }
     }
   })

@@ -1,21 +1,12 @@
 // Tests of the actions on an estimate, through the server.
 import tasks
-import server/scenarios { Reply, kill, start }
+import server/scenarios { Reply }
 import ./scenes {
-  add_night_with_mistake, between, client, correction_json, fainter_than, post_action,
-  post_correction, post_revision, report_json, refusal, with_server,
+  add_night_with_mistake, between, client, correction_json, crash_and_restart, fainter_than, night,
+  post_action, post_correction, post_revision, refusal, report_json, shown, with_server,
 }
 
 with scenarios
-
-fn shown(id: Str) -> Reply { client("bo").get("/estimates/{id}") }
-
-// A night's average, and then its `measured`, `limits`, `orphaned` and `excluded`.
-fn night(date: Str = "2026-12-01") -> Text {
-  page = client("bo").get("/stars/SS%20Cyg/nights?from={date}&to={date}")
-  fields = ["average", "measured", "limits", "orphaned", "excluded"]
-  fields.map(field => page.json_at("nights.0.{field}")).join(" ")
-}
 
 fn history_of(id: Str) -> List<Text> {
   events = json.decode<List<Event>>(shown(id).json_at("history"))
@@ -46,7 +37,7 @@ test "a withdrawn estimate keeps its results, and leaves its night's average" {
     }
 
     expect night() == "null 0 0 0 4"
-    expect client("bo").get("/stars/SS%20Cyg/estimates").json_at("estimates.3") == reply.body
+    expect client("dee").get("/stars/SS%20Cyg/estimates").json_at("estimates.3") == reply.body
   })
 }
 
@@ -195,8 +186,7 @@ test "a correction replaces its estimate, and can itself be corrected" {
     expect history_of(e4) == ["correct by cy: wrong labels"]
     expect night() == "8.688 4 0 0 1"
 
-    kill()
-    start([])
+    crash_and_restart()
     expect shown(e4).body == mistaken.body and shown(e5).body == reply.body
     expect night() == "8.688 4 0 0 1"
 
@@ -216,7 +206,7 @@ test "a correction's report is judged last, as a new one is, and may be of anoth
       (report_json(fainter_than("A"), at: "2027-03-01T09:06:00Z"), "422 in_the_future"),
       (report_json(between("A", "A", "0.5")), "400 bad_request"),
       (report_json(between("A", "B", "1.5")), "400 bad_request"),
-      (mended_report().replace(`{"chart"`, `{"observer":"bo","chart"`), "400 unknown_name"),
+      (mended_report().replace(`{"chart"`, `{"observer":"dee","chart"`), "400 unknown_name"),
     ]
 
     for (report, expected) in bad_reports {
@@ -262,7 +252,7 @@ test "of two corrections at once, one is refused, and the other can be sent agai
 
     again = send_keyed_correction(e4, winner)
     expect again.status() == 201 and again.text_at("id") == replies[winner].text_at("id")
-    expect client("bo").get("/stars/SS%20Cyg/estimates").int_at("estimates.size") == 5
+    expect client("dee").get("/stars/SS%20Cyg/estimates").int_at("estimates.size") == 5
   })
 }
 

@@ -178,7 +178,7 @@ test "each action is added to its estimate's history" {
   last = was.history.size
   match each(0..7) {
     0 => estimate.history.truncate(last)
-    1 => estimate.history[last].by = "bo"
+    1 => estimate.history[last].by = "dee"
     2 => estimate.history[last].at -= 1h
     3 => estimate.history[last].action = :unflag
     4 => estimate.history[0].reason = "rewritten"
@@ -236,7 +236,7 @@ test "a correction is its estimate's one replacement" {
 
 test "an estimate names whoever logged it" {
   expect broken_rule("ann", 0, state => state.estimates.insert("e2", sample_estimate())) is none
-  expect broken_rule("bo", 0, state => state.estimates.insert("e2", sample_estimate()))
+  expect broken_rule("dee", 0, state => state.estimates.insert("e2", sample_estimate()))
     == "an estimate names whoever logged it"
 }
 
@@ -267,11 +267,11 @@ test "an estimate is of the stars that had its labels" {
 test "each observer has a quota of their own" {
   var state = sample_state()
   report = sample_estimate().report
-  (ann, bo) =
-    (saved_state.fake_tx("ann", Moment.epoch()), saved_state.fake_tx("bo", Moment.epoch()))
+  (ann, dee) =
+    (saved_state.fake_tx("ann", Moment.epoch()), saved_state.fake_tx("dee", Moment.epoch()))
   _ = state.log_estimate(ann, "e2", report, quota: 2)
   expect state.log_estimate(ann, "e3", report, quota: 2) fails error.Error { status: 409, .. }
-  expect state.log_estimate(bo, "e3", report, quota: 2).observer == "bo"
+  expect state.log_estimate(dee, "e3", report, quota: 2).observer == "dee"
 }
 
 test "no action frees quota, and only a correction needs any" {
