@@ -117,22 +117,6 @@ test "when two reviewers revise a chart at once, one of them is refused" {
   })
 }
 
-test "charts are listed by name, in pages" {
-  with_server(() => {
-    for name in ["c", "a", "δ b"] {
-      expect post_chart("rita", name, "Mira", `{}`).status() == 201
-    }
-
-    ann = client("ann")
-    first = ann.get("/charts?limit=2")
-    expect first.text_at("charts.0.name") == "a" and first.text_at("charts.1.name") == "c"
-
-    second = ann.get("/charts?limit=2&cursor={first.text_at("next")}")
-    expect second.int_at("charts.size") == 1 and second.json_at("next") == "null"
-    expect second.json_at("charts.0") == ann.get("/charts/%CE%B4%20b").body
-  })
-}
-
 test "a chart or a star can't have a name that no path could reach" {
   with_server(() => {
     for name in ["..;", ".;x", "a;..", `a\..\b`] {

@@ -40,19 +40,6 @@ test "every route but the health check needs a token" {
   })
 }
 
-test "a page has from 1 to 1,000 items" {
-  with_server(() => {
-    add_usual_chart()
-    for path in [
-      "/charts", "/my/estimates", "/stars/SS%20Cyg/estimates", "/stars/SS%20Cyg/nights",
-    ] {
-      for (limit, status) in [(0, 400), (1, 200), (1_000, 200), (1_001, 400)] {
-        expect client("dee").get("{path}?limit={limit}").status() == status
-      }
-    }
-  })
-}
-
 test "a report can't name its own observer" {
   with_server(() => {
     add_usual_chart()

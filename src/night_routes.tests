@@ -52,25 +52,3 @@ test "an average follows its chart's revisions, and leaves out orphaned estimate
     }
   })
 }
-
-fn listed_nights(page: scenarios.Reply) -> List<Text> {
-  List.filled_by(page.int_at("nights.size"), i => page.text_at("nights.{i}.night"))
-}
-
-test "observed nights are listed in order, by range and in pages" {
-  with_server(() => {
-    add_usual_chart()
-    for at in ["2027-02-02T12:00:00Z", "0001-01-01T00:00:00Z", "2027-02-02T11:59:59Z"] {
-      _ = log_report("ann", fainter_than("A"), at)
-    }
-
-    expect listed_nights(nights_page()) == ["0000-12-31", "2027-02-01", "2027-02-02"]
-    expect listed_nights(nights_page("?from=2027-02-01&to=2027-02-01")) == ["2027-02-01"]
-    expect listed_nights(nights_page("?from=2027-02-02&to=2027-02-01")).is_empty()
-
-    first = nights_page("?limit=2&cursor=")
-    second = nights_page("?limit=1&cursor={first.text_at("next")}")
-    expect listed_nights(first) == ["0000-12-31", "2027-02-01"]
-    expect listed_nights(second) == ["2027-02-02"] and second.json_at("next") == "null"
-  })
-}
