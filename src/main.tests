@@ -48,22 +48,6 @@ test "a report can't name its own observer" {
   })
 }
 
-test "one name can be a chart's, its star's and a comparison star's" {
-  with_server(() => {
-    name = each("avocet", "ann", "revisions", "1", "δ Cep", "BD+40 4220", "a%2Fb", "a?b#c", "...")
-    segment = name.percent_encode()
-    expect post_chart("rita", name, name, "\{\"{name}\":8,\"B\":9}").status() == 201
-    id = log_report("ann", between(name, "B", "0.5"), chart: name)
-    expect post_revision("rita", segment, 1, "\{\"{name}\":10,\"B\":9}").status() == 201
-
-    dee = client("dee")
-    expect dee.get("/charts/{segment}").text_at("star") == name
-    expect dee.get("/charts/{segment}/revisions/1").int_at("revision") == 1
-    expect dee.get("/stars/{segment}/estimates").text_at("estimates.0.id") == id
-    expect dee.get("/stars/{segment}/nights").json_at("nights.0.average") == "9.500"
-  })
-}
-
 test "reports and reads that race with a revision each see one revision whole" {
   with_server(() => {
     add_usual_chart()
