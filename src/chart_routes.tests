@@ -1,7 +1,8 @@
 import tasks
 import server/scenarios { anonymous }
 import ./scenes {
-  add_usual_chart, client, crash_and_restart, post_chart, post_revision, with_server,
+  add_one_estimate, add_usual_chart, between, client, crash_and_restart, night, post_chart,
+  post_rename, post_report, post_revision, refusal, shown, with_server,
 }
 
 with scenarios
@@ -87,6 +88,21 @@ test "a revision replaces the comparison stars, and the earlier one can still be
     for path in ["/charts/X1/revisions/0", "/charts/X1/revisions/3", "/charts/X2"] {
       expect ann.get(path).status() == 404
     }
+  })
+}
+
+test "a revision with no comparison stars withdraws its chart until the next" {
+  with_server(() => {
+    e1 = add_one_estimate()
+    expect post_revision("rita", "X1", 1, `{}`).status() == 201
+    expect client("dee").get("/charts").text_at("charts.0.name") == "X1"
+    expect shown(e1).text_at("current.status") == "orphaned" and night() == "null 0 0 1 0"
+    expect refusal(post_report("ann", between("A", "B", "0.4"))) == "422 unknown_comparison"
+    expect refusal(post_rename("rita", "X1", 2, "A", "84")) == "422 unknown_comparison"
+
+    expect post_revision("rita", "X1", 2, `{"A":8.5,"B":8.5}`).status() == 201
+    expect shown(e1).json_at("current.magnitude") == "8.500" and night() == "8.500 1 0 0 0"
+    expect shown(e1).json_at("first.magnitude") == "8.600"
   })
 }
 

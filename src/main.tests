@@ -4,8 +4,9 @@ import server/access_test { Customer }
 import server/request_search
 import server/scenarios { Reply, anonymous }
 import ./scenes {
-  add_usual_chart, between, client, fainter_than, log_report, nights_page, post_action, post_chart,
-  post_correction, post_rename, post_revision, report_json, with_server,
+  add_one_estimate, add_usual_chart, between, client, crash_and_restart, fainter_than, log_report,
+  night, nights_page, post_action, post_chart, post_correction, post_rename, post_revision, refusal,
+  report_json, shown, with_server,
 }
 
 with scenarios
@@ -93,6 +94,25 @@ test "another observer's idempotency key doesn't swallow my report" {
     expect first.text_at("observer") == "ann" and second.text_at("observer") == "dee"
     expect send_keyed_report(1).body == first.body
     expect nights_page().int_at("nights.0.measured") == 2
+  })
+}
+
+test "a key is for one report, whose first reply outlasts a revision and a restart" {
+  with_server(() => {
+    _ = add_one_estimate()
+    bob = client("bob").with_header("idempotency-key", "k1")
+    report = report_json(between("A", "B", "0.8"), at: "2026-12-01T22:00:00Z")
+    first = bob.post("/estimates", report)
+    expect first.status() == 201 and first.json_at("current.magnitude") == "8.800"
+    expect refusal(bob.post("/estimates", report.replace("0.8", "0.5"))) == "409 key_reused"
+
+    expect post_revision("rita", "X1", 1, `{"A":8.5,"B":8.9,"C":11.9}`).status() == 201
+    crash_and_restart()
+    again = bob.post("/estimates", report)
+    expect again.status() == 201 and again.body == first.body
+    expect again.int_at("current.revision") == 1
+    expect shown(first.text_at("id")).json_at("current.magnitude") == "8.820"
+    expect night() == "8.740 2 0 0 0"
   })
 }
 

@@ -1,9 +1,9 @@
 // Tests of the lists, through the server: what's on their pages, their cursors and their queries.
 import server/scenarios { Reply, anonymous }
 import ./scenes {
-  add_night_with_mistake, add_usual_chart, between, client, crash_and_restart, fainter_than,
-  log_report, nights_page, post_action, post_chart, post_correction, refusal, report_json,
-  with_server,
+  add_night_with_mistake, add_one_estimate, add_usual_chart, between, client, crash_and_restart,
+  fainter_than, log_report, nights_page, post_action, post_chart, post_correction, refusal,
+  report_json, with_server,
 }
 
 with scenarios
@@ -181,6 +181,24 @@ test "no list's cursor makes another list skip an estimate" {
   })
 }
 
+test "a cursor of nights is a date, and only that list refuses a malformed one" {
+  with_server(() => {
+    _ = add_one_estimate()
+    _ = log_report("ann", between("A", "B", "0.8"), at: "2026-12-03T21:00:00Z")
+    for query in ["?cursor=2026-12-02", "?from=2026-12-03&cursor=2026-12-01"] {
+      page = nights_page(query)
+      expect listed_nights(page) == ["2026-12-03"] and page.json_at("nights.0.average") == "8.800"
+    }
+
+    expect nights_page("?to=2026-12-01&cursor=2026-12-03").body == `{"nights":[],"next":null}`
+    expect nights_page("?cursor=junk").status() == 400
+    for path in ["/stars/SS%20Cyg/estimates", "/my/estimates", "/charts"] {
+      page = client("ann").get("{path}?cursor=junk")
+      expect page.status() == 200 and page.body == client("ann").get(path).body
+    }
+  })
+}
+
 // ## Queries
 
 test "a list refuses a filter that it doesn't take, and names it" {
@@ -244,6 +262,41 @@ test "each list takes its own names, and refuses any other however it's sent" {
 
     for query in ["=active", "%zz=1", "%ff=1", "?limit=1"] {
       expect client("ann").get("{list.path}?{query}").status() == 400
+    }
+  })
+}
+
+test "a list judges its query's values, then its names, and then its star" {
+  with_server(() => {
+    for path in ["/stars/Algol/estimates", "/stars/Algol/nights"] {
+      bad_value = client("ann").get("{path}?form=&limit=0")
+      expect bad_value.status() == 400 and bad_value.text_at("field") == "limit"
+
+      bad_names = client("ann").get("{path}?form=&x=1")
+      expect refusal(bad_names) == "400 unknown_name" and bad_names.text_at("field") == "form"
+      expect client("ann").get(path).status() == 404
+    }
+  })
+}
+
+test "a filter can't be sent twice, and a night or a limit can't be empty" {
+  with_server(() => {
+    for (query, field) in [
+      ("standing=active&standing=flagged", "standing"),
+      ("from=", "from"),
+      ("limit=", "limit"),
+    ] {
+      reply = client("ann").get("/my/estimates?{query}")
+      expect refusal(reply) == "400 bad_request" and reply.text_at("field") == field
+    }
+  })
+}
+
+test "a route that isn't a list ignores a query" {
+  with_server(() => {
+    e1 = add_one_estimate()
+    for path in ["/charts/X1", "/estimates/{e1}"] {
+      expect client("ann").get("{path}?form=").status() == 200
     }
   })
 }

@@ -2,9 +2,9 @@
 import tasks
 import server/scenarios { Reply }
 import ./scenes {
-  between, client, crash_and_restart, fainter_than, log_report, night, post_action, post_chart,
-  post_correction, post_rename, post_report, post_revision, refusal, rename_json, report_json,
-  shown, with_server,
+  add_one_estimate, between, client, crash_and_restart, fainter_than, log_report, night,
+  post_action, post_chart, post_correction, post_rename, post_report, post_revision, refusal,
+  rename_json, report_json, shown, with_server,
 }
 
 with scenarios
@@ -13,9 +13,8 @@ const evening = "2026-12-01T21:00:00Z"
 
 // Adds X1 and three estimates, and returns their ids. They're 8.600, 8.650 and fainter than 11.900.
 fn add_night() -> [Text; 3] {
-  expect post_chart("rita", "X1", "SS Cyg", `{"A":8.4,"B":8.9,"C":11.9}`).status() == 201
   [
-    log_report("ann", between("A", "B", "0.4"), evening),
+    add_one_estimate(),
     log_report("bob", between("B", "A", "0.5"), evening),
     log_report("cy", fainter_than("C"), evening),
   ]
@@ -237,6 +236,19 @@ test "a revision can't undo a rename, but another rename can" {
     rename("85", "A")
     revise(`{"A":8.5,"B":8.9,"C":11.9}`)
     expect magnitude(e1) == "8.660"
+  })
+}
+
+test "a revision that would undo two renames is told of the later one" {
+  with_server(() => {
+    _ = add_one_estimate()
+    (earlier, (from, to)) = each((("B", "89"), ("A", "84")), (("A", "84"), ("B", "89")))
+    rename(earlier.0, earlier.1)
+    rename(from, to)
+
+    reply = try_revision(`{"A":8.4,"B":8.9,"C":11.9}`)
+    expect refusal(reply) == "409 undoes_rename"
+    expect reply.text_at("message").contains("\"{to}\" used to be \"{from}\"")
   })
 }
 

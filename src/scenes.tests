@@ -82,6 +82,12 @@ pub fn log_report(by: Str, reading: Str, at: Str = last_evening, chart: Str = "X
   reply.text_at("id")
 }
 
+// Adds X1 and ann's estimate of 8.600 in the night of 2026-12-01, and returns its id.
+pub fn add_one_estimate() -> Text {
+  expect post_chart("rita", "X1", "SS Cyg", `{"A":8.4,"B":8.9,"C":11.9}`).status() == 201
+  log_report("ann", between("A", "B", "0.4"), at: "2026-12-01T21:00:00Z")
+}
+
 // Adds X1 and four estimates of one night, and returns their ids. They're 8.600 by ann, 8.650 by
 // bob and 8.700 by cy, and then cy's mistaken 12.100.
 pub fn add_night_with_mistake() -> [Text; 4] {
