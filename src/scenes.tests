@@ -13,9 +13,12 @@ fn token_lines(names: [Str], role: Int) -> Text {
   names.map(name => "{name} {role} [REDACTED]{name}\n").join("")
 }
 
+pub fn tokens() -> Text {
+  token_lines(observers, 0) + token_lines(reviewers, 1) + token_lines(["chief"], 2)
+}
+
 pub fn with_server(scene: fn()) {
-  tokens = token_lines(observers, 0) + token_lines(reviewers, 1) + token_lines(["chief"], 2)
-  scenarios.run(main.main, files: [("tokens.txt", tokens)], scene)
+  scenarios.run(main.main, files: [("tokens.txt", tokens())], scene)
 }
 
 pub fn crash_and_restart() {
