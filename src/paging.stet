@@ -1,8 +1,8 @@
 // What all of the lists share: the size of a page, and the check of a query's names.
-import error
 import format
 import url
 import server/http { Request }
+import ./refusals
 
 pub type PageSize = Int where 1 <= it <= 1_000
 
@@ -14,9 +14,6 @@ const names_in<Wanted: http.Query>: List<Str> = format.names_of<Wanted, http.InQ
 pub fn check_query_names<Wanted: http.Query>(request: Request) {
   (_, query) = request.target().cut('?')
   for param in url.parse_query(query else "") {
-    if not names_in<Wanted>.has(param.name) {
-      unknown = error.bad_request("isn't a name that this list takes", code: "unknown_name")
-      fail error.with_field(unknown, param.name)
-    }
+    if not names_in<Wanted>.has(param.name) { fail refusals.unknown_name(param.name) }
   }
 }

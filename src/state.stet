@@ -325,14 +325,8 @@ pub fn State.add_chart(
   }
 
   check_is_reviewer(tx)
-  if @charts.has(name) {
-    fail error.conflict("A chart already has that name.", code: "chart_exists")
-  }
-
-  if @similar_star(star) is some(existing) {
-    message = "The star \"{existing}\" already has a chart. Use that spelling."
-    fail refusals.conflict(message, code: "similar_star")
-  }
+  if @charts.has(name) { fail refusals.chart_exists() }
+  if @similar_star(star) is some(existing) { fail refusals.similar_star(existing) }
 
   chart = Chart { star, revision: 1, comparisons, reviewer: tx.user_id, published_at: tx.now }
   @charts.insert(name, chart)
@@ -389,9 +383,12 @@ pub fn State.revise_chart(
   claim if succeeds { result.renamed is none }
 
   latest = @chart_to_revise(tx, name, based_on)
-  if not comparisons.all((label, _) => @may_use_label(name, label)) { fail invisible_label() }
+  if not comparisons.all((label, _) => @may_use_label(name, label)) {
+    fail refusals.invisible_label()
+  }
+
   if @traded_label(name, latest, comparisons) is some((dropped, earlier)) {
-    fail undoes_rename(dropped, earlier)
+    fail refusals.undoes_rename(dropped, earlier)
   }
 
   @publish_after(tx, name, latest, comparisons, renamed: none)
@@ -476,11 +473,9 @@ pub fn State.rename_comparison(
   }
 
   latest = @chart_to_revise(tx, name, based_on)
-  if not @may_use_label(name, rename.to) { fail invisible_label() }
-  if not latest.comparisons.has(rename.from) { fail unknown_comparison() }
-  if latest.comparisons.has(rename.to) {
-    fail error.conflict("A comparison star already has that label.", code: "label_in_use")
-  }
+  if not @may_use_label(name, rename.to) { fail refusals.invisible_label() }
+  if not latest.comparisons.has(rename.from) { fail refusals.unknown_comparison() }
+  if latest.comparisons.has(rename.to) { fail refusals.label_in_use() }
 
   @labels.rename(name, rename.from, rename.to)
   chart = @publish_after(tx, name, latest, rename.applied_to(latest.comparisons), rename)
@@ -510,10 +505,7 @@ pub fn State.rename_comparison(
 fn State.chart_to_revise(self, tx: Tx, name: Str, based_on: Int) -> Chart {
   check_is_reviewer(tx)
   latest = error.found(@charts.get(name))
-  if latest.revision != based_on {
-    fail error.conflict("That isn't the chart's latest revision.", code: "stale_revision")
-  }
-
+  if latest.revision != based_on { fail refusals.stale_revision() }
   latest
 }
 
@@ -544,25 +536,6 @@ fn State.publish_after(
 // An older label has to stay usable, or its estimates would be orphaned for good.
 fn State.may_use_label(self, name: Str, label: Str) -> Bool {
   names.is_visible(label) or @has_had_label(name, label)
-}
-
-fn invisible_label() -> error.Error {
-  error.bad_request("A new label can't have an invisible character or an unusual space.")
-}
-
-fn undoes_rename(dropped: Str, earlier: Str) -> error.Error {
-  message = "The comparison star \"{dropped}\" used to be \"{earlier}\". Rename it back, or if you "
-    + "mean another star, drop it in one revision and add the other in the next."
-
-  refusals.conflict(message, code: "undoes_rename")
-}
-
-fn unknown_comparison() -> error.Error {
-  error.new(
-    422,
-    "A comparison star isn't on the chart's latest revision.",
-    code: "unknown_comparison",
-  )
 }
 
 spec fn State.is_on_some_revision(self, name: Str, label: Str) -> Bool {
@@ -643,19 +616,11 @@ pub fn State.log_estimate(
 
   claim succeeds == (old self).accepts(tx, report, quota)
 
-  if report.observed_at > tx.now + clock_allowance {
-    fail error.new(422, "The observation's time is in the future.", code: "in_the_future")
-  }
-
-  chart = @charts.get(report.chart)
-    else fail error.new(422, "No chart has that name.", code: "unknown_chart")
-
+  if report.observed_at > tx.now + clock_allowance { fail refusals.in_the_future() }
+  chart = @charts.get(report.chart) else fail refusals.unknown_chart()
   first = report.computed_on(chart)
-  if first.brightness is :orphaned { fail unknown_comparison() }
-
-  if @estimates.count_by(it => it.observer, tx.user_id) >= quota {
-    fail error.conflict("You have logged as many estimates as you may.", code: "over_quota")
-  }
+  if first.brightness is :orphaned { fail refusals.unknown_comparison() }
+  if @estimates.count_by(it => it.observer, tx.user_id) >= quota { fail refusals.over_quota() }
 
   estimate = Estimate {
     star: chart.star,
@@ -779,14 +744,10 @@ pub fn State.estimate_to_act_on(self, tx: Tx, id: Str, action: Action) -> Estima
     :flag | :unflag => check_is_reviewer(tx)
   }
 
-  if not standings.can_follow(action, estimate.standing) {
-    fail error.conflict("The estimate's standing doesn't allow that.", code: "wrong_standing")
-  }
+  if not standings.can_follow(action, estimate.standing) { fail refusals.wrong_standing() }
 
   flags = estimate.history.count(event => event.action is :flag)
-  if action is :flag and flags >= standings.flags_per_estimate {
-    fail error.conflict("The estimate has had as many flags as it may.", code: "too_many_flags")
-  }
+  if action is :flag and flags >= standings.flags_per_estimate { fail refusals.too_many_flags() }
 
   estimate
 }
