@@ -4,8 +4,9 @@ import json { Json }
 import server/http { Created, Reply, Request, Response }
 import server/verbs { Verbs }
 import ./access { Observer, Reviewer }
-import ./charts { Chart, Comparisons, NewComparisons, Rename, Revision }
-import ./names { Name, PathName }
+import ./charts { Chart, Comparisons, Rename, Revision }
+import ./names { Name }
+import ./new_names { NewChartName, NewComparisons }
 import ./paging { PageSize }
 import ./state { database, State }
 
@@ -43,7 +44,7 @@ fn view(name: Str, chart: Chart) -> ChartView {
   ChartView { name, star, revision, comparisons, reviewer, published_at, renamed }
 }
 
-data NewChart is Json { name: PathName, star: PathName, comparisons: NewComparisons }
+data NewChart is Json { name: NewChartName, star: NewChartName, comparisons: NewComparisons }
 
 fn create(caller: Reviewer, request: Request, new: NewChart) -> Response {
   claim before State.add_chart(_, _, name, star, comparisons) {

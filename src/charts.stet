@@ -7,11 +7,6 @@ import ./names { Name }
 // Each comparison star's magnitude, by its label on the chart.
 pub type Comparisons = Map<Name, Magnitude> where it.size <= 500, "can have at most 500 stars"
 
-// A new chart's. A revision may also have any label that its chart has had.
-pub type NewComparisons = Comparisons
-  where it.all((label, _) => names.is_visible(label)),
-    "can't have a label with an invisible character or an unusual space"
-
 pub fn labels_only_in(these: Comparisons, others: Comparisons) -> Set<Text> {
   claim every label: Text {
     result.has(label) == (these.has(label) and not others.has(label))

@@ -1,4 +1,5 @@
-// The names of variable stars, charts and comparison stars.
+// The names of variable stars, charts and comparison stars, as any saved data may have them. The
+// stricter rules for a new one are in new_names.stet.
 
 import unicode
 
@@ -30,34 +31,3 @@ pub fn plain_form(name: Str) -> Text {
 
 expect plain_form("\u{b5}   Cep") == "\u{3bc} Cep" and plain_form("SS \u{a0}Cyg") == "SS Cyg"
 expect plain_form("e\u{301}") == "\u{e9}" and plain_form("RR Lyr") == "RR Lyr"
-
-// The rules below are for new names. They aren't part of Name, since a chart that was saved before
-// them still has to load.
-
-// A no-break or zero-width space would make a second name that looks just like the first.
-pub fn is_visible(text: Str) -> Bool {
-  text.chars.all(char => {
-    unicode.is_printable(char) and not unicode.is_default_ignorable(char) and not is_blank(char)
-  })
-}
-
-// Unicode counts these as printable, but they're drawn as nothing: the empty Braille pattern, two
-// hieroglyphic blanks, the Khitan filler and the null notehead.
-fn is_blank(char: Char) -> Bool {
-  char is '\u{2800}' | '\u{13441}' | '\u{13442}' | '\u{16fe4}' | '\u{1d159}'
-}
-
-// A new chart's name and its star's also have to work as one segment of a URL's path.
-pub type PathName = Name
-  where is_visible(it), "can't have an invisible character or an unusual space",
-    not has_dot_part(it), "can't have . or .. by itself beside a semicolon or a backslash"
-
-const part_separators = ascii_set(";\\")
-
-// The HTTP library refuses such a path, even if it's escaped, as a proxy might take it for "../".
-fn has_dot_part(text: Str) -> Bool {
-  text.split_in(part_separators).any(part => part == "." or part == "..")
-}
-
-expect ["..;", ".;x", "a;..", `a\..\b`, `a\.`].all(text => has_dot_part(text))
-expect not ["...", "a;b", `a\b`, "a..;..b", ";"].any(text => has_dot_part(text))

@@ -9,6 +9,7 @@ import ./estimates { Computed, Estimate, EstimateIndexes, Report }
 import ./labels { EarlierLines, Identity, Labels, first_holder }
 import ./magnitudes { Magnitude, interpolate }
 import ./names { Name }
+import ./new_names
 import ./nights { Summary, Tally }
 import ./readings { Brightness }
 import ./refusals
@@ -311,7 +312,7 @@ pub fn State.add_chart(
   claim succeeds
     == (tx.role >= access.reviewer_role
       and (old @charts).row(name) is none
-      and not (old self).is_respelling(star))
+      and not new_names.is_respelling(old self, star))
 
   claim if fails { identical(self, old self) }
   claim if succeeds { @charts.row(name) == result }
@@ -326,35 +327,11 @@ pub fn State.add_chart(
 
   check_is_reviewer(tx)
   if @charts.has(name) { fail refusals.chart_exists() }
-  if @similar_star(star) is some(existing) { fail refusals.similar_star(existing) }
+  if new_names.similar_star(self, star) is some(existing) { fail refusals.similar_star(existing) }
 
   chart = Chart { star, revision: 1, comparisons, reviewer: tx.user_id, published_at: tx.now }
   @charts.insert(name, chart)
   chart
-}
-
-// The star has no chart, and one whose name has the same plain form does.
-spec fn State.is_respelling(self, star: Str) -> Bool {
-  (every name: Text { @charts.row(name)?.star != star }) and any name: Text {
-    @charts.row(name) is some(chart) and names.plain_form(chart.star) == names.plain_form(star)
-  }
-}
-
-// The existing star that a first chart of this one would split in two.
-fn State.similar_star(self, star: Str) -> Text? {
-  claim (result is not none) == @is_respelling(star)
-  claim if result is none and @charts.count_by(it => it.star, star) == 0 {
-    @charts.count_by(it => it.plain_star, names.plain_form(star)) == 0
-  }
-
-  plain = names.plain_form(star)
-  if @charts.count_by(it => it.star, star) > 0 { return none }
-  if @charts.count_by(it => it.plain_star, plain) == 0 { return none }
-  for row in @charts.all_with_key(it => it.plain_star, plain) {
-    return row.read(chart => chart.star)
-  }
-
-  panic("those charts were just counted")
 }
 
 // A revision replaces all of a chart's comparison stars. It has to be based on the latest one, or a
@@ -371,7 +348,7 @@ pub fn State.revise_chart(
       and (old @charts).row(name) is some(was)
       and was.revision == based_on
       and every label, _ in comparisons {
-        names.is_visible(label) or (old self).is_on_some_revision(name, label)
+        new_names.is_visible(label) or new_names.is_on_some_revision(old self, name, label)
       }
       and (old self).traded_label(name, was, comparisons) is none)
 
@@ -383,7 +360,7 @@ pub fn State.revise_chart(
   claim if succeeds { result.renamed is none }
 
   latest = @chart_to_revise(tx, name, based_on)
-  if not comparisons.all((label, _) => @may_use_label(name, label)) {
+  if not comparisons.all((label, _) => new_names.may_use_label(self, name, label)) {
     fail refusals.invisible_label()
   }
 
@@ -441,7 +418,8 @@ pub fn State.rename_comparison(
       and was.revision == based_on
       and was.comparisons.has(rename.from)
       and not was.comparisons.has(rename.to)
-      and (names.is_visible(rename.to) or (old self).is_on_some_revision(name, rename.to)))
+      and (new_names.is_visible(rename.to)
+        or new_names.is_on_some_revision(old self, name, rename.to)))
 
   claim if fails { identical(self, old self) }
   claim identical(@estimates, old @estimates)
@@ -473,7 +451,7 @@ pub fn State.rename_comparison(
   }
 
   latest = @chart_to_revise(tx, name, based_on)
-  if not @may_use_label(name, rename.to) { fail refusals.invisible_label() }
+  if not new_names.may_use_label(self, name, rename.to) { fail refusals.invisible_label() }
   if not latest.comparisons.has(rename.from) { fail refusals.unknown_comparison() }
   if latest.comparisons.has(rename.to) { fail refusals.label_in_use() }
 
@@ -531,35 +509,6 @@ fn State.publish_after(
   @superseded.insert((name, latest.revision), latest)
   @charts.put(name, chart)
   chart
-}
-
-// An older label has to stay usable, or its estimates would be orphaned for good.
-fn State.may_use_label(self, name: Str, label: Str) -> Bool {
-  names.is_visible(label) or @has_had_label(name, label)
-}
-
-spec fn State.is_on_some_revision(self, name: Str, label: Str) -> Bool {
-  (@charts.row(name) is some(latest) and latest.comparisons.has(label)) or any revision: Int {
-    @superseded.row((name, revision)) is some(earlier) and earlier.comparisons.has(label)
-  }
-}
-
-fn State.has_had_label(self, name: Str, label: Str) -> Bool {
-  claim result == @is_on_some_revision(name, label)
-
-  if @charts.read(name, chart => chart.comparisons.has(label)) == true { return true }
-  for row in @superseded.all().under(name) {
-    // No revision that has the label has been passed over.
-    invariant every revision: Int {
-      if @superseded.row((name, revision)) is some(earlier) and earlier.comparisons.has(label) {
-        _rest.rows_left().has((name, revision))
-      }
-    }
-
-    if row.read(chart => chart.comparisons.has(label)) { return true }
-  }
-
-  false
 }
 
 pub fn State.chart_at(self, name: Str, revision: Int) -> Chart? {
