@@ -1,4 +1,6 @@
 // The stored data, and the rules that every change to it follows.
+part state/charts
+
 import error
 import time { Date }
 import server/saved_state { Tx }
@@ -37,62 +39,9 @@ pub const database = saved_state.Database<State>.new()
 pub State is saved_state.Stored {
   fn rules(before: State, after: State, edit tx: Tx) {
     // A new table won't compile until it's listed here.
-    State { charts, superseded, estimates, labels } = after
+    State { charts, superseded: _, estimates, labels } = after
 
-    by_reviewer = charts.all_changes(before.charts, (_, _, _) => tx.role >= access.reviewer_role)
-    kept_by_reviewer = tx.keeps_rule("only a reviewer changes a chart", by_reviewer)
-    proved require kept_by_reviewer
-
-    starts_at_one = charts.all_changes(before.charts, (_, old_chart, new_chart) => {
-      old_chart is not none or new_chart?.revision == 1
-    })
-
-    kept_starts_at_one = tx.keeps_rule("a new chart starts at revision 1", starts_at_one)
-    proved require kept_starts_at_one
-
-    is_distinct = charts.all_changes(before.charts, (_, _, new_chart) => {
-      chart = new_chart else return true
-      before.charts.count_by(it => it.star, chart.star) > 0
-        or charts.count_by(it => it.plain_star, names.plain_form(chart.star))
-          == charts.count_by(it => it.star, chart.star)
-    })
-
-    kept_distinct = tx.keeps_rule("a new star isn't another's name respelled", is_distinct)
-    proved require kept_distinct
-
-    follows_on = charts.all_changes(before.charts, (name, old_chart, new_chart) => {
-      was = old_chart else return true
-      new_chart is some(chart)
-        and chart.star == was.star
-        and chart.revision - 1 == was.revision
-        and superseded.get((name, was.revision)) == was
-    })
-
-    kept_follows_on = tx.keeps_rule("a chart only changes by its next revision", follows_on)
-    proved require kept_follows_on
-
-    is_signed = charts.all_changes(before.charts, (_, _, new_chart) => {
-      chart = new_chart else return true
-      chart.reviewer == tx.user_id and chart.published_at == tx.now
-    })
-
-    kept_signed = tx.keeps_rule("a revision says who published it, and when", is_signed)
-    proved require kept_signed
-
-    history_is_fixed = superseded.all_old_rows(before.superseded, _ => false)
-    kept_history = tx.keeps_rule("a superseded revision never changes", history_is_fixed)
-    proved require kept_history
-
-    was_replaced = superseded.all_changes(before.superseded, (key, _, new_chart) => {
-      (name, revision) = key
-      chart = new_chart else return true
-      before.charts.get(name) == chart
-        and chart.revision == revision
-        and charts.get(name)?.revision != revision
-    })
-
-    kept_was_replaced = tx.keeps_rule("only a replaced revision is superseded", was_replaced)
-    proved require kept_was_replaced
+    keep_chart_rules(before, after, edit tx)
 
     by_rename = labels.holders.all_changes(before.labels.holders, (key, _, _) => {
       (name, label) = key
@@ -232,22 +181,6 @@ pub spec fn State.is_valid(self) -> Bool {
     and @has_plain_labels_until_renamed()
 }
 
-// The superseded revisions are just those before the latest, each under its own number.
-spec fn State.has_whole_history(self) -> Bool {
-  every name: Text {
-    every revision: Int {
-      if @superseded.row((name, revision)) is some(earlier) {
-        earlier.revision == revision
-          and @charts.row(name) is some(latest)
-          and revision < latest.revision
-          and earlier.star == latest.star
-      } else {
-        not (@charts.row(name) is some(latest) and 1 <= revision < latest.revision)
-      }
-    }
-  }
-}
-
 // An estimate is of its chart's star, and the revision behind its first result is still there.
 spec fn State.has_each_estimates_chart(self) -> Bool {
   every id: Text {
@@ -295,80 +228,9 @@ pub proof fn a_replacement_counts_alone(state: State, id: Text, one: Text, other
   claim if state.estimates.row(other) is some(second) and second.corrects == id { other == one }
 }
 
-// ## Charts
-
 // A route's `Reviewer` has turned observers away already, but a proof can't tie that to `tx.role`.
 fn check_is_reviewer(tx: Tx) {
   if tx.role < access.reviewer_role { fail error.forbidden() }
-}
-
-pub fn State.add_chart(
-  edit self,
-  tx: Tx,
-  name: Name,
-  star: Name,
-  comparisons: Comparisons,
-) -> Chart {
-  claim succeeds
-    == (tx.role >= access.reviewer_role
-      and (old @charts).row(name) is none
-      and not new_names.is_respelling(old self, star))
-
-  claim if fails { identical(self, old self) }
-  claim if succeeds { @charts.row(name) == result }
-  claim if succeeds { result.star == star and result.comparisons == comparisons }
-  claim if succeeds { result.renamed is none }
-
-  // A star's first chart is the only one with its plain form.
-  claim if succeeds and (old @charts).count_by(it => it.star, star) == 0 {
-    @charts.count_by(it => it.star, star) == 1
-      and @charts.count_by(it => it.plain_star, names.plain_form(star)) == 1
-  }
-
-  check_is_reviewer(tx)
-  if @charts.has(name) { fail refusals.chart_exists() }
-  if new_names.similar_star(self, star) is some(existing) { fail refusals.similar_star(existing) }
-
-  chart = Chart { star, revision: 1, comparisons, reviewer: tx.user_id, published_at: tx.now }
-  @charts.insert(name, chart)
-  chart
-}
-
-// A revision replaces all of a chart's comparison stars. It has to be based on the latest one, or a
-// reviewer could undo another's work without having seen it.
-pub fn State.revise_chart(
-  edit self,
-  tx: Tx,
-  name: Str,
-  based_on: Int,
-  comparisons: Comparisons,
-) -> Chart {
-  claim succeeds
-    == (tx.role >= access.reviewer_role
-      and (old @charts).row(name) is some(was)
-      and was.revision == based_on
-      and every label, _ in comparisons {
-        new_names.is_visible(label) or new_names.is_on_some_revision(old self, name, label)
-      }
-      and (old self).traded_label(name, was, comparisons) is none)
-
-  claim if fails { identical(self, old self) }
-  claim if succeeds {
-    @charts.row(name) == result and result.comparisons == comparisons
-  }
-
-  claim if succeeds { result.renamed is none }
-
-  latest = @chart_to_revise(tx, name, based_on)
-  if not comparisons.all((label, _) => new_names.may_use_label(self, name, label)) {
-    fail refusals.invisible_label()
-  }
-
-  if @traded_label(name, latest, comparisons) is some((dropped, earlier)) {
-    fail refusals.undoes_rename(dropped, earlier)
-  }
-
-  @publish_after(tx, name, latest, comparisons, renamed: none)
 }
 
 // Finds a label that `next` drops, and one that it adds and that the same star had earlier. This
@@ -477,58 +339,6 @@ pub fn State.rename_comparison(
   }
 
   chart
-}
-
-// Fails unless the caller may publish the revision after `based_on`.
-fn State.chart_to_revise(self, tx: Tx, name: Str, based_on: Int) -> Chart {
-  check_is_reviewer(tx)
-  latest = error.found(@charts.get(name))
-  if latest.revision != based_on { fail refusals.stale_revision() }
-  latest
-}
-
-fn State.publish_after(
-  edit self,
-  tx: Tx,
-  name: Str,
-  latest: Chart,
-  comparisons: Comparisons,
-  renamed: Rename?,
-) -> Chart {
-  revision = latest.revision + 1
-  chart = Chart {
-    star: latest.star,
-    revision,
-    comparisons,
-    reviewer: tx.user_id,
-    published_at: tx.now,
-    renamed,
-    has_renames: latest.has_renames or renamed is not none,
-  }
-
-  @superseded.insert((name, latest.revision), latest)
-  @charts.put(name, chart)
-  chart
-}
-
-pub fn State.chart_at(self, name: Str, revision: Int) -> Chart? {
-  claim if result is some(chart) {
-    @charts.row(name) == chart or @superseded.row((name, revision)) == chart
-  }
-
-  // It's the revision that was asked for, and every one that was ever published can be found.
-  claim if @is_valid() and result is some(chart) { chart.revision == revision }
-  claim if @is_valid() {
-    (result is not none) == (@charts.row(name) is some(latest) and 1 <= revision <= latest.revision)
-  }
-
-  latest = try @charts.get(name)
-  if latest.revision == revision { latest } else { @superseded.get((name, revision)) }
-}
-
-// A star without a chart gets 404, so that a misspelled name doesn't look like an unobserved star.
-pub fn State.check_star_exists(self, star: Str) {
-  if @charts.count_by(it => it.star, star) == 0 { fail error.not_found() }
 }
 
 // ## Estimates
