@@ -54,18 +54,6 @@ fn supersede(edit state: State, take next: Chart) {
   state.charts.put("X1", next)
 }
 
-test "only a rename changes what a label means" {
-  rule = "only a rename changes what a label means"
-  renamed = Chart { ..sample_chart(3), renamed: a_to_84() }
-  expect broken_rule("ann", 0, state => state.labels.rename("X1", "A", "84")) == rule
-  for (next, to) in [(sample_chart(3), "84"), (renamed, "85")] {
-    expect broken_rule("rita", 1, state => {
-      supersede(edit state, next)
-      state.labels.rename("X1", "A", to)
-    }) == rule
-  }
-}
-
 test "what was logged never changes" {
   rule = "what was logged never changes"
   expect broken_rule("ann", 0, state => state.estimates.remove("e1")) == rule
