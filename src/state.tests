@@ -1,6 +1,5 @@
-// These tests break each rule in `State.rules` on purpose. The routes never do, so nothing else
-// would notice if a rule were weakened or removed.
-import tasks
+// A sample State, and helpers for the tests in state/. Those break each rule in `State.rules` on
+// purpose. The routes never do, so nothing else would notice if a rule were weakened or removed.
 import ./magnitudes { Magnitude }
 import ./readings { FainterThan }
 
@@ -50,17 +49,6 @@ fn after_action(take estimate: Estimate, action: Action, by: Str) -> Estimate {
   estimate.standing = action.leads_to
   estimate.history.push(Event { action, by, at: Moment.epoch(), reason: "doubtful" })
   estimate
-}
-
-// A request has 256 MiB, which a few observers' quotas could outgrow. This is that case in small.
-test "a crowded night is averaged in little memory" {
-  var state = sample_state()
-  estimate = sample_estimate()
-  for id in 0..20_000 { state.estimates.insert("{id}", estimate) }
-
-  night = nights.night_of(estimate.report.observed_at)
-  limits = tasks.Limits { memory: 256 << 10 }
-  expect tasks.isolated(limits, () => state.summary_of("SS Cyg", night)).limits == 20_001
 }
 
 test "an observer is refused, even by a route that lets them in" {
