@@ -6,17 +6,23 @@ import server/scenarios { Reply, run_command, start }
 import server/store
 import ./charts { Chart, Comparisons }
 import ./main
-import ./scenes { between, client, post_chart, post_report, post_revision, refusal }
+import ./scenes {
+  add_usual_chart, between, client, post_chart, post_rename, post_report, post_revision, refusal,
+}
 
 with scenarios
 
-// Each chart's name and its star, in the order they were saved.
-const older_charts: [(Str, Str)] = [
-  ("M2", "\u{3bc} Cep"),
-  ("M1", "\u{b5} Cep"),
-  ("L1", "R\u{2800}Leo"),
-  ("U1", "U\u{a0}Gem"),
+// Each chart's name, its star and its second label, in the order they were saved.
+const older_charts: [(Str, Str, Str)] = [
+  ("M2", "\u{3bc} Cep", "B"),
+  ("M1", "\u{b5} Cep", "B"),
+  ("L1", "R\u{2800}Leo", "B"),
+  ("U1", "U\u{a0}Gem", "B"),
+  ("X10", "SS Cyg", "B\u{200b}"),
+  ("X11", "SS Cyg", "B\u{2800}"),
 ]
+
+fn comparisons_with(label: Str) -> Text { "\{\"A\":8.400,\"{label}\":8.900}" }
 
 // The logbook as a build without today's rules keeps it.
 type EarlierState { charts: store.Table<Text, Chart> = store.Table() }
@@ -29,10 +35,10 @@ EarlierState is saved_state.Stored {
 
 fn save_older_charts() {
   database = saved_state.Database<EarlierState>.new()
-  comparisons = json.decode<Comparisons>(`{"A":8.4,"B":8.9}`)
   with saved_state.Store = database.open() {
     database.change(rules.no_caller(), (state, tx) => {
-      for (name, star) in older_charts {
+      for (name, star, label) in older_charts {
+        comparisons = json.decode<Comparisons>(comparisons_with(label))
         chart = Chart { star, revision: 1, comparisons, reviewer: "rita", published_at: tx.now }
         state.charts.insert(name, chart)
       }
@@ -59,7 +65,17 @@ fn with_older_charts(scene: fn()) {
   })
 }
 
-fn publish(name: Str, star: Str) -> Reply { post_chart("rita", name, star, `{"A":8.4,"B":8.9}`) }
+fn publish(name: Str, star: Str) -> Reply { post_chart("rita", name, star, comparisons_with("B")) }
+
+test "look-alike stars that were already saved stay apart, and each may get more charts" {
+  with_older_charts(() => {
+    for index, star in ["\u{3bc} Cep", "\u{b5} Cep"] {
+      expect publish("N{index}", star).text_at("star") == star
+    }
+
+    expect refusal(publish("N2", "\u{3bc}  Cep")) == "409 similar_star"
+  })
+}
 
 test "of several saved stars that look like a new one, the first chart's spelling is given" {
   with_older_charts(() => {
@@ -84,5 +100,32 @@ test "a saved star with a no-break space gets no further chart in either spellin
   with_older_charts(() => {
     expect publish("U2", "U\u{a0}Gem").status() == 400
     expect refusal(publish("U2", "U Gem")) == "409 similar_star"
+  })
+}
+
+const older_labels: [(Str, Str)] = [("X10", "B\u{200b}"), ("X11", "B\u{2800}")]
+
+fn has_comparisons(reply: Reply, comparisons: Str) -> Bool {
+  json.decode<Comparisons>(reply.json_at("comparisons")) == json.decode<Comparisons>(comparisons)
+}
+
+test "a chart may keep, drop and restore an older label that no other chart could have" {
+  with_older_charts(() => {
+    (chart, label) = each(older_labels)
+    (older, plain) = (comparisons_with(label), comparisons_with("B"))
+    for index, comparisons in [older, plain, older] {
+      expect has_comparisons(post_revision("rita", chart, index + 1, comparisons), comparisons)
+    }
+
+    add_usual_chart()
+    expect post_revision("rita", "X1", 1, older).status() == 400
+  })
+}
+
+test "a star with an older label can be renamed, and renamed back" {
+  with_older_charts(() => {
+    (chart, label) = each(older_labels)
+    expect post_rename("rita", chart, 1, label, "B").status() == 201
+    expect has_comparisons(post_rename("rita", chart, 2, "B", label), comparisons_with(label))
   })
 }

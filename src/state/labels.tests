@@ -1,5 +1,3 @@
-// ## Each rule, broken on purpose
-
 test "only a rename changes what a label means" {
   rule = "only a rename changes what a label means"
   renamed = Chart { ..sample_chart(3), renamed: a_to_84() }

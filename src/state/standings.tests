@@ -1,5 +1,3 @@
-// ## Each rule, broken on purpose
-
 // Returns the rule that's broken if e1 changes from one value to another.
 fn rule_against(user: Str, role: Int, was: Estimate, estimate: Estimate) -> Text? {
   var before = sample_state()
