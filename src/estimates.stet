@@ -18,8 +18,9 @@ pub data Report is Json { chart: Name, observed_at: ObservedAt, reading: Reading
 // What a report comes to on one revision of its chart.
 pub data Computed { revision: Revision, brightness: Brightness }
 
-// This goes by the labels alone, so it's wrong if a star was renamed after the report was logged.
-pub fn Report.computed_on(self, chart: Chart) -> Computed {
+// What a report comes to as it's logged, when its labels mean the stars that have them on `chart`.
+// A rename can change that, so a saved estimate's result has to come from `State.current`.
+pub fn Report.first_result_on(self, chart: Chart) -> Computed {
   Computed { revision: chart.revision, brightness: @reading.brightness(chart.comparisons) }
 }
 

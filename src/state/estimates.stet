@@ -30,7 +30,7 @@ fn keep_estimate_rules(before: State, after: State, edit tx: Tx) {
     estimate = new_estimate else return true
     charts.get(estimate.report.chart) is some(chart)
       and estimate.star == chart.star
-      and estimate.first == estimate.report.computed_on(chart)
+      and estimate.first == estimate.report.first_result_on(chart)
       and estimate.first.brightness is not :orphaned
   })
 
@@ -96,7 +96,7 @@ pub fn State.log_estimate(
 
   if report.observed_at > tx.now + clock_allowance { fail refusals.in_the_future() }
   chart = @charts.get(report.chart) else fail refusals.unknown_chart()
-  first = report.computed_on(chart)
+  first = report.first_result_on(chart)
   if first.brightness is :orphaned { fail refusals.unknown_comparison() }
   if @estimates.count_by(it => it.observer, tx.user_id) >= quota { fail refusals.over_quota() }
 

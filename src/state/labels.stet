@@ -58,10 +58,10 @@ pub fn State.current(self, estimate: Estimate) -> Computed {
 
   report = estimate.report
   @charts.read(report.chart, chart => {
-    // Until a chart's first rename, its labels mean what they always did, which is quicker.
-    if not chart.has_renames { return report.computed_on(chart) }
-
     brightness = report.reading.brightness_by(label => {
+      // Until a chart's first rename, each label means the star that it always did, so the lines
+      // needn't be read. That's quicker, and `has_plain_labels_until_renamed` says why it's right.
+      if not chart.has_renames { return chart.comparisons.get(label) }
       @labels.magnitude_of(report.chart, chart.comparisons, estimate.identity_of(label))
     })
 
