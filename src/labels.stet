@@ -1,9 +1,13 @@
 // Which comparison star each label means, now that a rename can move a star to another label.
 //
-// Each label of a chart has a line of stars, and means the one at the front, its *holder*. A rename
-// moves a holder to the front of another line. Behind it there wait any stars that were dropped
-// under that label, and then those that the chart has yet to have. Only a rename saves anything
-// here, and a lookup doesn't go through the renames, however many there have been.
+// A *label* is what a chart calls a comparison star, and an *identity* is the star itself. Each
+// label of a chart has a *line* of identities, and means the one at the front, its *holder*. Behind
+// that there wait any stars that were dropped under the label, and then those that the chart has
+// yet to have. A rename moves the front of one line to the front of another, and nothing else moves
+// a star.
+//
+// `Labels` is the lines as they are now, and `EarlierLines` takes renames back to find how they
+// were.
 import server/store
 import ./charts { Comparisons, Rename }
 import ./magnitudes { Magnitude }
@@ -15,6 +19,10 @@ pub data Identity { first_label: Text, number: Int } where number >= 0
 // Where a star is: its label, and the star behind it in that label's line.
 pub data Place { label: Text, next: Identity }
 
+// ## The lines as they are now
+
+// Only a rename saves anything here, and a lookup doesn't go through the renames, however many
+// there have been.
 pub type Labels {
   // By the chart's name and the label.
   pub readonly holders: store.Table<(Text, Text), Identity> = store.Table(),
@@ -34,18 +42,24 @@ pub fn Labels.holder(self, chart: Str, label: Str) -> Identity {
   @holders.get((chart, label)) else first_holder(label)
 }
 
-fn Labels.place(self, chart: Str, star: Identity) -> Place {
-  @places.get((chart, star.first_label, star.number))
-    else Place { label: star.first_label, next: Identity { ..star, number: star.number + 1 } }
+fn Labels.place(self, chart: Str, identity: Identity) -> Place {
+  Identity { first_label, number } = identity
+  @places.get((chart, first_label, number))
+    else Place { label: first_label, next: Identity { first_label, number: number + 1 } }
 }
 
 // `latest` is the chart's latest revision. The result is none if that has dropped the star, even if
 // another star has its label.
-pub fn Labels.magnitude_of(self, chart: Str, latest: Comparisons, star: Identity) -> Magnitude? {
-  claim result == @magnitude_on(chart, latest, star)
+pub fn Labels.magnitude_of(
+  self,
+  chart: Str,
+  latest: Comparisons,
+  identity: Identity,
+) -> Magnitude? {
+  claim result == @magnitude_on(chart, latest, identity)
 
-  label = @place(chart, star).label
-  if @holder(chart, label) == star { latest.get(label) } else { none }
+  label = @place(chart, identity).label
+  if @holder(chart, label) == identity { latest.get(label) } else { none }
 }
 
 pub fn Labels.rename(edit self, chart: Str, from: Str, to: Str) {
@@ -62,43 +76,51 @@ pub fn Labels.rename(edit self, chart: Str, from: Str, to: Str) {
     }
   }
 
-  star = @holder(chart, from)
-  @holders.put((chart, from), @place(chart, star).next)
+  identity = @holder(chart, from)
+  @holders.put((chart, from), @place(chart, identity).next)
   place = Place { label: to, next: @holder(chart, to) }
-  @places.put((chart, star.first_label, star.number), place)
-  @holders.put((chart, to), star)
+  @places.put((chart, identity.first_label, identity.number), place)
+  @holders.put((chart, to), identity)
 }
 
-// One chart's lines as they were before its latest renames. A star is known here by its label on
-// the latest revision, or as none if that lacks it. The front of a line is its last item.
-pub type EarlierLines { lines: Map<Text, List<Text?>> }
+// ## The lines as they were
 
-pub fn EarlierLines.new(latest: Comparisons) -> EarlierLines {
-  var lines = Map<Text, List<Text?>>()
-  for label, _ in latest { lines[label] = [label] }
+// One chart's lines, in memory, since writing to `Labels` for each of many renames would be slow.
+// They follow only some of the stars, and any other is none.
+pub type EarlierLines { lines: Map<Text, Deque<Identity?>> }
+
+// Begins with the lines as they are now, and follows the holders of those labels.
+pub fn Labels.trace_back(self, chart: Str, followed: Set<Text>) -> EarlierLines {
+  var lines = Map<Text, Deque<Identity?>>()
+  for label in followed {
+    lines.get_or_insert(label, Deque()).push_front(@holder(chart, label))
+  }
+
   EarlierLines { lines }
 }
 
-// Goes back past one more rename, and returns the star that it moved.
-pub fn EarlierLines.undo(edit self, rename: Rename) -> Text? {
-  star = @lines.get_or_insert(rename.to, []).pop() else none
-  @lines.get_or_insert(rename.from, []).push(star)
-  star
+// Takes back the latest rename that's left, and returns the star that it moved.
+pub fn EarlierLines.undo(edit self, rename: Rename) -> Identity? {
+  moved = @lines.get_or_insert(rename.to, Deque()).pop_front() else none
+  @lines.get_or_insert(rename.from, Deque()).push_front(moved)
+  moved
 }
 
-pub spec fn Labels.label_of(self, chart: Str, star: Identity) -> Str {
-  if @places.row((chart, star.first_label, star.number)) is some(place) {
+// ## What the claims say of the lines
+
+pub spec fn Labels.label_of(self, chart: Str, identity: Identity) -> Str {
+  if @places.row((chart, identity.first_label, identity.number)) is some(place) {
     place.label
   } else {
-    star.first_label
+    identity.first_label
   }
 }
 
-pub spec fn Labels.means(self, chart: Str, label: Str, star: Identity) -> Bool {
+pub spec fn Labels.means(self, chart: Str, label: Str, identity: Identity) -> Bool {
   if @holders.row((chart, label)) is some(holder) {
-    holder == star
+    holder == identity
   } else {
-    star.first_label == label and star.number == 0
+    identity.first_label == label and identity.number == 0
   }
 }
 
@@ -106,17 +128,17 @@ pub spec fn Labels.magnitude_on(
   self,
   chart: Str,
   latest: Comparisons,
-  star: Identity,
+  identity: Identity,
 ) -> Magnitude? {
-  label = @label_of(chart, star)
-  if @means(chart, label, star) { latest.get(label) } else { none }
+  label = @label_of(chart, identity)
+  if @means(chart, label, identity) { latest.get(label) } else { none }
 }
 
-spec fn Labels.is_next(self, chart: Str, star: Identity, next: Identity) -> Bool {
-  if @places.row((chart, star.first_label, star.number)) is some(place) {
+spec fn Labels.is_next(self, chart: Str, identity: Identity, next: Identity) -> Bool {
+  if @places.row((chart, identity.first_label, identity.number)) is some(place) {
     place.next == next
   } else {
-    next.first_label == star.first_label and next.number == star.number + 1
+    next.first_label == identity.first_label and next.number == identity.number + 1
   }
 }
 
@@ -128,8 +150,8 @@ pub spec fn Labels.is_valid(self) -> Bool {
 spec fn Labels.has_right_holders(self) -> Bool {
   every chart: Text {
     every label: Text {
-      every star: Identity {
-        if @means(chart, label, star) { @label_of(chart, star) == label }
+      every identity: Identity {
+        if @means(chart, label, identity) { @label_of(chart, identity) == label }
       }
     }
   }
@@ -137,11 +159,11 @@ spec fn Labels.has_right_holders(self) -> Bool {
 
 spec fn Labels.has_right_lines(self) -> Bool {
   every chart: Text {
-    every star: Identity {
+    every identity: Identity {
       every next: Identity {
-        if @is_next(chart, star, next) {
-          @label_of(chart, next) == @label_of(chart, star)
-            and not @means(chart, @label_of(chart, star), next)
+        if @is_next(chart, identity, next) {
+          @label_of(chart, next) == @label_of(chart, identity)
+            and not @means(chart, @label_of(chart, identity), next)
         }
       }
     }
@@ -150,10 +172,10 @@ spec fn Labels.has_right_lines(self) -> Bool {
 
 spec fn Labels.has_no_star_twice(self) -> Bool {
   every chart: Text {
-    every star: Identity {
+    every identity: Identity {
       every other: Identity {
         every next: Identity {
-          if @is_next(chart, star, next) and @is_next(chart, other, next) { star == other }
+          if @is_next(chart, identity, next) and @is_next(chart, other, next) { identity == other }
         }
       }
     }

@@ -1,7 +1,7 @@
 import json
 
-fn Labels.on_x1(self, latest: Str, star: Identity) -> Magnitude? {
-  @magnitude_of("X1", json.decode<Comparisons>(latest), star)
+fn Labels.on_x1(self, latest: Str, identity: Identity) -> Magnitude? {
+  @magnitude_of("X1", json.decode<Comparisons>(latest), identity)
 }
 
 test "a renamed star is found under its new label, on that chart alone" {
@@ -36,4 +36,19 @@ test "after any renames, each label means a star that has its magnitude" (
   })
 
   expect json.encode(magnitudes) == "[1.000,2.000,3.000,4.000]"
+}
+
+test "taking renames back finds each one that moved a followed star" {
+  renames = [
+    Rename { from: "A", to: "B" },
+    Rename { from: "C", to: "B" },
+    Rename { from: "B", to: "D" },
+  ]
+  var labels = Labels()
+  for rename in renames { labels.rename("X1", rename.from, rename.to) }
+
+  // The first star waits behind the second while that has B.
+  var lines = labels.trace_back("X1", Set<Text>.of(["B"]))
+  expect lines.undo(renames[2]) is none and lines.undo(renames[1]) is none
+  expect lines.undo(renames[0]) == first_holder("A")
 }

@@ -9,7 +9,7 @@ import server/store
 import ./access
 import ./charts { Chart, ChartIndexes, Comparisons, Rename }
 import ./estimates { Computed, Estimate, EstimateIndexes, Report }
-import ./labels { EarlierLines, Identity, Labels, first_holder }
+import ./labels { Identity, Labels, first_holder }
 import ./magnitudes { Magnitude, interpolate }
 import ./names { Name }
 import ./new_names

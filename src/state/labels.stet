@@ -129,10 +129,10 @@ pub fn State.rename_comparison(
 
   // Until the next rename, the star has whatever a revision gives its new label, or lacks it.
   claim if succeeds {
-    every star: Identity {
+    every identity: Identity {
       every later: Comparisons {
-        if (old @labels).means(name, rename.from, star) {
-          @labels.magnitude_on(name, later, star) == later.get(rename.to)
+        if (old @labels).means(name, rename.from, identity) {
+          @labels.magnitude_on(name, later, identity) == later.get(rename.to)
         }
       }
     }
@@ -148,9 +148,9 @@ pub fn State.rename_comparison(
 
   // Each star has the magnitude that it had, or still lacks one.
   prove if (old @labels).is_valid() {
-    every star: Identity {
-      @labels.magnitude_on(name, chart.comparisons, star)
-        == (old @labels).magnitude_on(name, latest.comparisons, star)
+    every identity: Identity {
+      @labels.magnitude_on(name, chart.comparisons, identity)
+        == (old @labels).magnitude_on(name, latest.comparisons, identity)
     }
   }
 
@@ -168,7 +168,8 @@ pub fn State.rename_comparison(
 }
 
 // Finds a label that `next` drops, and one that it adds and that the same star had earlier. This
-// goes back through the revisions, since nothing else keeps a star's earlier labels.
+// follows the dropped stars back through the revisions, since nothing else keeps their earlier
+// labels.
 fn State.traded_label(self, name: Str, latest: Chart, next: Comparisons) -> (Text, Text)? {
   claim if result is some((dropped, earlier)) {
     latest.has_renames
@@ -182,7 +183,7 @@ fn State.traded_label(self, name: Str, latest: Chart, next: Comparisons) -> (Tex
   added = charts.labels_only_in(next, latest.comparisons)
   if not latest.has_renames or dropped.is_empty() or added.is_empty() { return none }
 
-  var lines = EarlierLines(latest.comparisons)
+  var lines = @labels.trace_back(name, dropped)
   for revision in reverse 1..=latest.revision {
     renamed = if revision == latest.revision {
       latest.renamed
@@ -192,8 +193,10 @@ fn State.traded_label(self, name: Str, latest: Chart, next: Comparisons) -> (Tex
     }
 
     rename = renamed else continue
-    if lines.undo(rename) is some(star) and dropped.has(star) and added.has(rename.from) {
-      return (star, rename.from)
+    if lines.undo(rename) is some(identity) and added.has(rename.from) {
+      for label in dropped {
+        if @labels.holder(name, label) == identity { return (label, rename.from) }
+      }
     }
   }
 
