@@ -5,9 +5,8 @@ import server/http { Request }
 import server/verbs { Verbs }
 import ./access { Observer }
 import ./magnitudes { Magnitude }
-import ./nights { Summary }
+import ./nights { Contribution, Summary }
 import ./paging { PageSize }
-import ./readings { Brightness }
 import ./state { database, State }
 
 pub fn add_routes(edit router: http.Router<Text>) { router.read("GET /stars/:star/nights", list) }
@@ -66,14 +65,14 @@ spec fn is_in_order(views: [NightView]) -> Bool {
   }
 }
 
-spec fn NightView.describes(self, estimates: [Brightness?]) -> Bool {
+spec fn NightView.describes(self, contributions: [Contribution]) -> Bool {
   Summary {
     average: @average,
     measured: @measured,
     limits: @limits,
     orphaned: @orphaned,
     excluded: @excluded,
-  }.describes(estimates)
+  }.describes(contributions)
 }
 
 fn page_of(state: State, star: Str, wanted: WantedNights) -> NightsPage {
@@ -99,7 +98,7 @@ fn page_of(state: State, star: Str, wanted: WantedNights) -> NightsPage {
   }
 
   claim if succeeds {
-    every shown in result.nights { shown.describes(state.brightnesses_in(star, shown.night)) }
+    every shown in result.nights { shown.describes(state.contributions_in(star, shown.night)) }
   }
 
   state.check_star_exists(star)

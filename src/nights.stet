@@ -33,23 +33,26 @@ pub proof fn nights_do_not_overlap(at: ObservedAt, night: Date) {
   claim night_of(at) == night
 }
 
-// `excluded` counts the night's estimates that aren't active, and the others count the active ones
-// of each kind. Below, an estimate is given as its brightness, or as none if it's excluded.
+// What one estimate adds to its night. A flagged, withdrawn or corrected one is excluded, whatever
+// its brightness.
+pub type Contribution = active(Brightness) | excluded
+
+// `measured`, `limits` and `orphaned` count the night's active estimates of each kind.
 pub data Summary { average: Magnitude?, measured: Int, limits: Int, orphaned: Int, excluded: Int }
 
-spec fn measured_total(estimates: [Brightness?]) -> Int {
-  estimates.sum(each => if each is some(:measured(magnitude)) { magnitude.units } else { 0 })
+spec fn measured_total(contributions: [Contribution]) -> Int {
+  contributions.sum(each => if each is :active(:measured(magnitude)) { magnitude.units } else { 0 })
 }
 
 // The average is rounded to the nearest thousandth, and a tie to the fainter one.
-pub spec fn Summary.describes(self, estimates: [Brightness?]) -> Bool {
-  @measured == estimates.count(each => each is some(:measured(_)))
-    and @limits == estimates.count(each => each is some(:limit(_)))
-    and @orphaned == estimates.count(each => each is some(:orphaned))
-    and @excluded == estimates.count(each => each is none)
+pub spec fn Summary.describes(self, contributions: [Contribution]) -> Bool {
+  @measured == contributions.count(each => each is :active(:measured(_)))
+    and @limits == contributions.count(each => each is :active(:limit(_)))
+    and @orphaned == contributions.count(each => each is :active(:orphaned))
+    and @excluded == contributions.count(each => each is :excluded)
     and match @average {
       some(average) =>
-        -@measured < 2 * (average.units * @measured - measured_total(estimates)) <= @measured
+        -@measured < 2 * (average.units * @measured - measured_total(contributions)) <= @measured
       none => @measured == 0
     }
 }
@@ -64,33 +67,33 @@ pub data Tally {
   excluded: Int = 0,
 }
 
-pub spec fn Tally.counts(self, estimates: [Brightness?]) -> Bool {
-  @total == measured_total(estimates)
-    and @measured == estimates.count(each => each is some(:measured(_)))
-    and @limits == estimates.count(each => each is some(:limit(_)))
-    and @orphaned == estimates.count(each => each is some(:orphaned))
-    and @excluded == estimates.count(each => each is none)
+pub spec fn Tally.counts(self, contributions: [Contribution]) -> Bool {
+  @total == measured_total(contributions)
+    and @measured == contributions.count(each => each is :active(:measured(_)))
+    and @limits == contributions.count(each => each is :active(:limit(_)))
+    and @orphaned == contributions.count(each => each is :active(:orphaned))
+    and @excluded == contributions.count(each => each is :excluded)
 }
 
-pub fn Tally.add(edit self, estimate: Brightness?) {
-  claim every earlier: [Brightness?] {
-    if (old self).counts(earlier) { @counts(earlier + [estimate]) }
+pub fn Tally.add(edit self, contribution: Contribution) {
+  claim every earlier: [Contribution] {
+    if (old self).counts(earlier) { @counts(earlier + [contribution]) }
   }
 
-  match estimate {
-    some(:measured(magnitude)) => {
+  match contribution {
+    :active(:measured(magnitude)) => {
       @total += magnitude.units
       @measured += 1
     }
-    some(:limit(_)) => @limits += 1
-    some(:orphaned) => @orphaned += 1
-    none => @excluded += 1
+    :active(:limit(_)) => @limits += 1
+    :active(:orphaned) => @orphaned += 1
+    :excluded => @excluded += 1
   }
 }
 
 pub fn Tally.summary(self) -> Summary {
-  claim every estimates: [Brightness?] {
-    if @counts(estimates) { result.describes(estimates) }
+  claim every contributions: [Contribution] {
+    if @counts(contributions) { result.describes(contributions) }
   }
 
   claim (result.average is none) == (result.measured == 0)
@@ -105,51 +108,42 @@ pub fn Tally.summary(self) -> Summary {
 }
 
 // An average is never brighter or fainter than everyone saw the star.
-pub proof fn average_is_among_magnitudes(summary: Summary, estimates: [Brightness?]) {
-  require summary.describes(estimates)
+pub proof fn average_is_among_magnitudes(summary: Summary, contributions: [Contribution]) {
+  require summary.describes(contributions)
   claim if summary.average is some(average) {
-    estimates.any(each => each is some(:measured(magnitude)) and magnitude <= average)
-      and estimates.any(each => each is some(:measured(magnitude)) and magnitude >= average)
+    contributions.any(each => each is :active(:measured(magnitude)) and magnitude <= average)
+      and contributions.any(each => each is :active(:measured(magnitude)) and magnitude >= average)
   }
 
-  if summary.average is some(average) { total_is_bounded(estimates, average.units) }
+  if summary.average is some(average) { total_is_bounded(contributions, average.units) }
 }
 
-proof fn total_is_bounded(estimates: [Brightness?], units: Int) {
-  spec count = estimates.count(each => each is some(:measured(_)))
-  claim estimates.any(each => each is some(:measured(magnitude)) and magnitude.units <= units)
-    or measured_total(estimates) >= (units + 1) * count
-  claim estimates.any(each => each is some(:measured(magnitude)) and magnitude.units >= units)
-    or measured_total(estimates) <= (units - 1) * count
+proof fn total_is_bounded(contributions: [Contribution], units: Int) {
+  spec count = contributions.count(each => each is :active(:measured(_)))
+  claim contributions.any(
+    each => each is :active(:measured(magnitude)) and magnitude.units <= units
+  ) or measured_total(contributions) >= (units + 1) * count
+  claim contributions.any(
+    each => each is :active(:measured(magnitude)) and magnitude.units >= units
+  ) or measured_total(contributions) <= (units - 1) * count
 }
 
-// Nobody's failure to see a star can move its average, or give it one.
-pub proof fn limits_leave_the_average_alone(
-  estimates: [Brightness?],
+// A limit, an orphan or an excluded estimate can't move a night's average, or give it one.
+pub proof fn the_unmeasured_leave_the_average_alone(
+  contributions: [Contribution],
   at: Size,
   with_it: Summary,
   without_it: Summary,
 ) {
-  require at < estimates.size and estimates[at] is some(:limit(_))
-  require with_it.describes(estimates)
-  require without_it.describes(estimates[..at] + estimates[at + 1..])
+  require at < contributions.size
+    and contributions[at] is :active(:limit(_) | :orphaned) | :excluded
+  require with_it.describes(contributions)
+  require without_it.describes(contributions[..at] + contributions[at + 1..])
   claim with_it.average == without_it.average
 }
 
-// Nor can an estimate that isn't active.
-pub proof fn excluded_leave_the_average_alone(
-  estimates: [Brightness?],
-  at: Size,
-  with_it: Summary,
-  without_it: Summary,
-) {
-  require at < estimates.size and estimates[at] is none
-  require with_it.describes(estimates)
-  require without_it.describes(estimates[..at] + estimates[at + 1..])
-  claim with_it.average == without_it.average
-}
-
-pub proof fn each_estimate_is_in_one_count(summary: Summary, estimates: [Brightness?]) {
-  require summary.describes(estimates)
-  claim summary.measured + summary.limits + summary.orphaned + summary.excluded == estimates.size
+pub proof fn each_estimate_is_in_one_count(summary: Summary, contributions: [Contribution]) {
+  require summary.describes(contributions)
+  claim summary.measured + summary.limits + summary.orphaned + summary.excluded
+    == contributions.size
 }

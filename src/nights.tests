@@ -17,14 +17,15 @@ test "nights are right before 1970, on a leap day and at the calendar's ends" {
   expect night_at("9999-12-31T23:59:59Z") == "9999-12-31"
 }
 
-fn summarize(estimates: [Brightness?]) -> Summary {
+fn summarize(active: [Brightness], excluded: Int = 0) -> Summary {
   var tally = Tally {}
-  for estimate in estimates { tally.add(estimate) }
+  for brightness in active { tally.add(:active(brightness)) }
+  for _ in 0..excluded { tally.add(:excluded) }
   tally.summary()
 }
 
 test "only measured estimates are averaged" {
-  expect summarize([:measured(8), :limit(12), :measured(9), :orphaned, none, :limit(1)])
+  expect summarize([:measured(8), :limit(12), :measured(9), :orphaned, :limit(1)], excluded: 1)
     == Summary { average: 8.5, measured: 2, limits: 2, orphaned: 1, excluded: 1 }
   expect summarize([:limit(12), :orphaned]).average is none
   expect summarize([]).average is none

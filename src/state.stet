@@ -13,7 +13,7 @@ import ./labels { Identity, Labels, first_holder }
 import ./magnitudes { Magnitude, interpolate }
 import ./names { Name }
 import ./new_names
-import ./nights { Summary, Tally }
+import ./nights { Contribution, Summary, Tally }
 import ./readings { Brightness }
 import ./refusals
 import ./standings { Action, Event, Reason }

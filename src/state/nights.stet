@@ -75,17 +75,17 @@ spec fn State.rows_in(self, star: Str, night: Date) -> [(Text, Estimate)] {
   @estimates.entries().filter(row => is_in(row.1, star, night))
 }
 
-spec fn State.counted_brightness(self, estimate: Estimate) -> Brightness? {
-  if estimate.standing is :active { @latest_brightness(estimate) } else { none }
+spec fn State.contribution_of(self, estimate: Estimate) -> Contribution {
+  if estimate.standing is :active { :active(@latest_brightness(estimate)) } else { :excluded }
 }
 
-// One for each of the night's estimates, which is none unless that estimate is active.
-pub spec fn State.brightnesses_in(self, star: Str, night: Date) -> [Brightness?] {
-  @rows_in(star, night).map(row => @counted_brightness(row.1))
+// One for each of the night's estimates.
+pub spec fn State.contributions_in(self, star: Str, night: Date) -> [Contribution] {
+  @rows_in(star, night).map(row => @contribution_of(row.1))
 }
 
 pub fn State.summary_of(self, star: Str, night: Date) -> Summary {
-  claim result.describes(@brightnesses_in(star, night))
+  claim result.describes(@contributions_in(star, night))
 
   // A night has no average unless somebody saw this star in it, and their estimate is active.
   claim if result.average is not none {
@@ -95,7 +95,7 @@ pub fn State.summary_of(self, star: Str, night: Date) -> Summary {
   }
 
   spec rows = @rows_in(star, night)
-  spec brightnesses = @brightnesses_in(star, night)
+  spec contributions = @contributions_in(star, night)
   spec var done = 0
   var tally = Tally {}
   for row in @estimates.all_with_key(it => it.star_and_night, (star, night)) {
@@ -108,22 +108,22 @@ pub fn State.summary_of(self, star: Str, night: Date) -> Summary {
       }
     }
 
-    invariant tally.counts(brightnesses[..done])
+    invariant tally.counts(contributions[..done])
 
     prove done < rows.size and row.key() == rows[done].0
     estimate = row.value()
-    brightness: Brightness? = if estimate.standing is :active {
-      @current(estimate).brightness
+    contribution: Contribution = if estimate.standing is :active {
+      :active(@current(estimate).brightness)
     } else {
-      none
+      :excluded
     }
 
-    prove brightness == brightnesses[done]
-    tally.add(brightness)
+    prove contribution == contributions[done]
+    tally.add(contribution)
     spec done += 1
   }
 
   prove done == rows.size
-  prove brightnesses[..done] == brightnesses
+  prove contributions[..done] == contributions
   tally.summary()
 }

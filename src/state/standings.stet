@@ -90,7 +90,7 @@ spec fn State.has_whole_corrections(self) -> Bool {
 // Correcting an observation never makes it count twice.
 pub proof fn a_replacement_counts_alone(state: State, id: Text, one: Text, other: Text) {
   require state.is_valid() and state.estimates.row(one) is some(first) and first.corrects == id
-  claim state.estimates.row(id) is some(mistaken) and state.counted_brightness(mistaken) is none
+  claim state.estimates.row(id) is some(mistaken) and state.contribution_of(mistaken) is :excluded
   claim if state.estimates.row(other) is some(second) and second.corrects == id { other == one }
 }
 
