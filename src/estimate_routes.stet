@@ -1,9 +1,13 @@
 // The routes that log and show estimates, and change their standings.
+//
+// A handler's claim can't see the State inside `database.write` or `database.read`. So it says just
+// what the handler passes on, and the function that's called in there, such as `log_and_view`,
+// claims that its view shows what's saved.
 import error
 import json { Json }
 import time { Date }
 import server/http { Created, Reply, Request, Response }
-import server/saved_state { Tx }
+import server/saved_state { Author, Tx }
 import server/verbs { Verbs }
 import ./access { Observer, Reviewer }
 import ./estimates { Computed, Estimate, Report }
@@ -23,6 +27,8 @@ pub fn add_routes(edit router: http.Router<Text>) {
   router.read("GET /stars/:star/estimates", list)
   router.read("GET /my/estimates", list_mine)
 }
+
+// ## How an estimate is shown
 
 type Status = measured | limit | orphaned
 
@@ -128,9 +134,16 @@ fn view(state: State, id: Str, estimate: Estimate) -> EstimateView {
   }
 }
 
+// ## Logging and showing
+
+// Tests may pass the State a smaller quota, so the claims say that the routes use the real one.
+// This repeats README.md's number, so that a slip in `estimates_per_observer` can't change them
+// too.
+const promised_quota = 1_000_000
+
 fn create(caller: Observer, request: Request, report: Report) -> Response {
   claim before State.log_estimate(_, _, _, logged, quota, corrects) {
-    logged == report and quota == 1_000_000 and corrects is none
+    logged == report and quota == promised_quota and corrects is none
   }
 
   database.write(request, caller, (state, tx) => {
@@ -161,16 +174,17 @@ fn find(state: State, id: Str) -> EstimateView {
   view(state, id, error.found(state.estimates.get(id)))
 }
 
+// ## Actions
+
 data Grounds is Json { reason: Reason }
 
+// Each action has a handler of its own, to say who may call it and to claim which action it takes.
 fn withdraw(caller: Observer, request: Request, id: Str, grounds: Grounds) -> Response {
   claim before State.act_on(_, _, its_id, action, reason) {
     its_id == id and action is :withdraw and reason == grounds.reason
   }
 
-  database.write(request, caller, (state, tx) => {
-    http.json_of(200, act_and_view(edit state, tx, id, :withdraw, grounds.reason))
-  })
+  act(caller, request, id, :withdraw, grounds.reason)
 }
 
 fn flag(caller: Reviewer, request: Request, id: Str, grounds: Grounds) -> Response {
@@ -178,9 +192,7 @@ fn flag(caller: Reviewer, request: Request, id: Str, grounds: Grounds) -> Respon
     its_id == id and action is :flag and reason == grounds.reason
   }
 
-  database.write(request, caller, (state, tx) => {
-    http.json_of(200, act_and_view(edit state, tx, id, :flag, grounds.reason))
-  })
+  act(caller, request, id, :flag, grounds.reason)
 }
 
 fn unflag(caller: Reviewer, request: Request, id: Str, grounds: Grounds) -> Response {
@@ -188,8 +200,12 @@ fn unflag(caller: Reviewer, request: Request, id: Str, grounds: Grounds) -> Resp
     its_id == id and action is :unflag and reason == grounds.reason
   }
 
+  act(caller, request, id, :unflag, grounds.reason)
+}
+
+fn act(caller: any Author, request: Request, id: Str, action: Action, reason: Reason) -> Response {
   database.write(request, caller, (state, tx) => {
-    http.json_of(200, act_and_view(edit state, tx, id, :unflag, grounds.reason))
+    http.json_of(200, act_and_view(edit state, tx, id, action, reason))
   })
 }
 
@@ -218,7 +234,9 @@ fn correct(
   _: UncheckedCorrection,
   body: http.Later<Correction>,
 ) -> Response {
-  claim before State.correct(_, _, its_id, _, _, _, quota) { its_id == id and quota == 1_000_000 }
+  claim before State.correct(_, _, its_id, _, _, _, quota) {
+    its_id == id and quota == promised_quota
+  }
 
   database.write(request, caller, (state, tx) => {
     _ = state.estimate_to_act_on(tx, id, :correct)
@@ -241,6 +259,8 @@ fn correct_and_view(
   replacement = state.correct(tx, id, correction.reason, new_id, correction.report)
   view(state, new_id, replacement)
 }
+
+// ## Lists
 
 // `from` and `to` are nights, and both are included.
 data WantedEstimates is http.Query {
