@@ -271,10 +271,6 @@ data WantedEstimates is http.Query {
   limit: PageSize = paging.usual_size,
 }
 
-fn WantedEstimates.includes(self, standing: Standing) -> Bool {
-  @standing is none or @standing == standing
-}
-
 data EstimatesPage { estimates: List<EstimateView>, next: Text? }
 EstimatesPage is Json { writes_null = true }
 
@@ -311,15 +307,8 @@ fn page_of(state: State, scope: Scope, wanted: WantedEstimates) -> EstimatesPage
   }
 
   if scope is :star(star) { state.check_star_exists(star) }
-  page = state.estimates_of(
-    scope,
-    wanted.from,
-    wanted.to,
-    with_active: wanted.includes(:active),
-  ).page<(Text, Estimate)>(wanted.cursor, wanted.limit, (id, estimate) => {
-    if wanted.includes(estimate.standing) { (id, estimate) } else { none }
-  })
-
+  WantedEstimates { from, to, standing, cursor, limit } = wanted
+  page = state.page_of_estimates(scope, from, to, standing, cursor, limit)
   estimates = page.items.map(((id, estimate)) => view(state, id, estimate))
   EstimatesPage { estimates, next: page.next }
 }

@@ -16,7 +16,7 @@ import ./new_names
 import ./nights { Contribution, Summary, Tally }
 import ./readings { Brightness }
 import ./refusals
-import ./standings { Action, Event, Reason }
+import ./standings { Action, Event, Reason, Standing }
 
 pub type State {
   // The latest revision of each chart, by the chart's name.

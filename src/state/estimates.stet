@@ -116,27 +116,35 @@ pub fn State.log_estimate(
 
 // ## Listing
 
-type EstimatesByTime = store.Iter<Text, Estimate, store.InMemory, store.ByIndex<(Text, Moment)>>
-
 // Whose estimates a list has.
 pub type Scope = star(Text) | observer(Text)
 
-// The estimates from the first night through the last, in the order they were observed.
-pub fn State.estimates_of(
+// A page of the estimates from the first night through the last, with their ids, in the order they
+// were observed. If there's a `standing`, it has only that one.
+pub fn State.page_of_estimates(
   self,
   scope: Scope,
   first: Date,
   last: Date,
-  with_active: Bool,
-) -> EstimatesByTime {
-  :star(name) | :observer(name) = scope
-  walk = match (scope, with_active) {
-    (:star(_), true) => @estimates.all_by(it => it.star_and_time)
-    (:star(_), false) => @estimates.all_by(it => it.excluded_by_star)
-    (:observer(_), true) => @estimates.all_by(it => it.observer_and_time)
-    (:observer(_), false) => @estimates.all_by(it => it.excluded_by_observer)
+  standing: Standing?,
+  cursor: Str,
+  limit: Int,
+) -> store.Page<(Text, Estimate)> {
+  // The excluded estimates have indexes of their own, so a list of those needn't read the rest.
+  only_excluded = standing is some(:flagged | :withdrawn | :corrected)
+  index = match (scope, only_excluded) {
+    (:star(_), false) => @estimates.all_by(it => it.star_and_time)
+    (:star(_), true) => @estimates.all_by(it => it.excluded_by_star)
+    (:observer(_), false) => @estimates.all_by(it => it.observer_and_time)
+    (:observer(_), true) => @estimates.all_by(it => it.excluded_by_observer)
   }
 
   // The range alone gives the same rows, but `under` is what ties a page's cursor to this name.
-  walk.under(name).from((name, nights.start_of(first))).before((name, nights.end_of(last)))
+  :star(name) | :observer(name) = scope
+  walk = index.under(name).from((name, nights.start_of(first))).before((name, nights.end_of(last)))
+
+  // Every index has several standings.
+  walk.page<(Text, Estimate)>(cursor, limit, (id, estimate) => {
+    if standing is none or standing == estimate.standing { (id, estimate) } else { none }
+  })
 }
