@@ -52,7 +52,7 @@ pub fn similar_star(state: State, star: Str) -> Text? {
   }
 
   plain = names.plain_form(star)
-  if state.charts.count_by(it => it.star, star) > 0 { return none }
+  if state.has_chart_of(star) { return none }
   if state.charts.count_by(it => it.plain_star, plain) == 0 { return none }
   for row in state.charts.all_with_key(it => it.plain_star, plain) {
     return row.read(chart => chart.star)

@@ -200,7 +200,13 @@ pub fn State.chart_at(self, name: Str, revision: Int) -> Chart? {
   if latest.revision == revision { latest } else { @superseded.get((name, revision)) }
 }
 
+pub fn State.has_chart_of(self, star: Str) -> Bool {
+  claim result == any name: Text { @charts.row(name)?.star == star }
+
+  @charts.count_by(it => it.star, star) > 0
+}
+
 // A star without a chart gets 404, so that a misspelled name doesn't look like an unobserved star.
 pub fn State.check_star_exists(self, star: Str) {
-  if @charts.count_by(it => it.star, star) == 0 { fail error.not_found() }
+  if not @has_chart_of(star) { fail error.not_found() }
 }
