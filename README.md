@@ -1,25 +1,29 @@
 # Brightness Estimate Logbook
 
-An HTTP service where observers log a variable star's brightness against two comparison stars on a
-chart, and read nightly averages. When a reviewer revises a chart, its estimates and their averages
-follow at once, while each original report and its first magnitude stay as they were. Observers can
-withdraw or correct their mistakes, and reviewers can flag doubtful reports and rename comparison
-stars.
+This is an HTTP service for amateur astronomers who follow variable stars. An observer judges how far
+a star's brightness lies between two steady *comparison stars* on a chart, and the logbook turns that
+report into a *magnitude*, where a larger number is fainter. An observer who can't see the star
+reports that it was fainter than one of them. Anyone who is signed in can read each night's average.
+
+Reviewers publish the charts. When they revise one, its estimates and their averages follow at once,
+while each original report and its first magnitude stay as they were. Observers can withdraw or
+correct their mistakes, and reviewers can flag doubtful reports and rename comparison stars.
 
 ## Running it
-Build it with `stet build`. List the users in tokens.txt, each with a name, a role (0 for an
-observer, 1 for a reviewer) and a token, and start the server:
+You need `stet`, `openssl` and `curl` 7.82 or later. The file tokens.txt lists the users, each with a
+name, a role (0 for an observer, 1 for a reviewer) and a token. From this folder, build the server,
+add two users, start it and wait until it answers:
 
+    stet build
     ANN=$(openssl rand -hex 16) RITA=$(openssl rand -hex 16)
     (umask 077; printf 'ann 0 %s\nrita 1 %s\n' "$ANN" "$RITA" > tokens.txt)
     tmp/main &
-
-The settings are `HOST` (127.0.0.1), `PORT` (8080), `DATA` (data), `TOKENS_FILE` (tokens.txt), and
-`HOSTS` for the public names that it answers to. It speaks plain HTTP, so put a TLS proxy in front.
-
-Publish a chart, log an estimate and a fainter-than report, revise the chart, and read the night:
-
     api=http://127.0.0.1:8080
+    curl -s --retry 5 --retry-connrefused $api/healthz
+
+Now Rita publishes a chart, and Ann logs an estimate and a fainter-than report. Rita then revises the
+chart, and Ann reads the night:
+
     curl $api/charts -H "Authorization: Bearer $RITA" \
       --json '{"name": "X1", "star": "SS Cyg", "comparisons": {"A": 8.0, "B": 9.0}}'
     curl $api/estimates -H "Authorization: Bearer $ANN" --json '{"chart": "X1",
@@ -32,9 +36,16 @@ Publish a chart, log an estimate and a fainter-than report, revise the chart, an
       --json '{"based_on": 1, "comparisons": {"A": 8.2, "B": 9.2}}'
     curl $api/stars/SS%20Cyg/nights -H "Authorization: Bearer $ANN"
 
-The estimate was first 8.300, and the last reply is:
+Ann's estimate was 8.300 at first, and the revision moved it to 8.500. The other report is only a
+limit, so it isn't averaged. The last reply is:
 
     {"nights":[{"night":"2026-12-01","average":8.500,"measured":1,"limits":1,"orphaned":0,"excluded":0}],"next":null}
+
+Stop the server with `kill $!`. It keeps what it saved in the folder data.
+
+Its settings are the environment variables `HOST` (127.0.0.1), `PORT` (8080), `DATA` (data),
+`TOKENS_FILE` (tokens.txt), and `HOSTS` for the public names that it answers to. It speaks plain HTTP,
+so put a TLS proxy in front.
 
 ## Routes
 | Route | Who | What it does |
@@ -114,100 +125,48 @@ NOTES.md has the rules that must always hold, and the smaller ones that aren't g
 - Whoever is given a former user's name owns that user's estimates, so never reuse a name.
 - Estimates that were saved before standings existed open as `active`. A build from before standings
   or renames refuses data that uses them, so take a backup before you upgrade.
+- Each user may use 100,000 idempotency keys in a day, and a write with a further key gets 429. A
+  report that's sent with one takes about 1 KB more memory for that day.
+- The data is held in memory. A million estimates with the longest labels took 390 MB, or 690 MB if
+  they were logged after both of their stars were renamed. Withdrawing them all with the longest reason
+  added 380 MB.
+- Some requests slow down as the data grows. On four cores, averaging a million estimates in one night
+  took 1.5 s, or 2.2 s on a chart that has had a rename. A page for one `standing` took 2 s behind a
+  million excluded estimates, and a revision took under 0.1 s behind 100,000 renames.
 
-## What's proved, and what's tested
-Proved for every route that saves, including any that's added later. Each is also checked on every
-change as the server runs:
-- A saved estimate is never removed, and only its standing, history and `corrected_by` can change.
-- A new estimate is active, and names the user who logged it. It uses the comparison stars that have
-  its labels at that moment, and its first result comes from the chart as it then stands.
-- Only its observer withdraws or corrects an estimate, and then it never changes again. Only a
-  reviewer flags or unflags one. Each change adds one entry to its history, which says who made it
-  and when, and leaves the earlier entries alone.
-- An estimate becomes corrected in the same change that logs its replacement, and the two name each
-  other. So it has at most one replacement, and the two never both count.
-- Only a reviewer changes a chart. It starts at revision 1 and goes up by one, and each revision says
-  who published it and when. Its earlier revisions are kept just as they were published.
-- A star's first chart is never saved if another star's name has the same plain form. That the plain
-  form is NFKC with single spaces is only tested.
-- A label goes on meaning the same comparison star until a reviewer renames a star from it or to it.
+## What's proved, and what's only tested
+`stet prove --thorough` checks the proofs, and `stet test --thorough --scripts` runs the tests.
 
-Proved of the arithmetic:
-- A magnitude is the exact interpolation, to the nearest thousandth, and lies between its two
-  comparison stars. A fainter-than report never gets one, nor does an estimate that lacks a star.
-- Every observation is in exactly one night.
-- An average is the mean of its magnitudes, to the nearest thousandth, and lies among them. Limits
-  and excluded estimates don't move it, and a night has none unless an active estimate saw the star.
-- Each of a night's estimates is in exactly one of its four counts.
+**These are proved of every route that saves,** including any that's added later:
+- An estimate names the user who logged it and is never removed. Its report and first result never change.
+- Only its observer withdraws or corrects an estimate, which is final, and only a reviewer flags or
+  unflags it. Each action adds one entry to its history.
+- An estimate becomes corrected in the same change that logs its one replacement.
+- Only a reviewer changes a chart, one revision at a time, and its earlier revisions are kept.
 
-Proved of today's routes:
-- A night's average and counts use each of the star's estimates in that night once, on the latest
-  revision of its chart, and no others. One that isn't active is only counted as excluded.
-- A page of nights has just the observed nights that were asked for, in order, up to its `next`. The
-  following page begins there, so no night is skipped or listed twice.
-- An estimate is shown as it's saved, with a current result from its chart's latest revision. Any
-  saved estimate is found by its id. A list that's asked for one standing shows no other.
-- Every revision of a chart can be read, and is the one that was asked for.
-- A reviewer's new chart is accepted exactly when its name is free, and its star has a chart already
-  or shares its plain form with no star that has one.
-- Their revision is accepted exactly when it's based on the latest one, each label passes the rule for
-  new names or has been on the chart before, and it isn't found to undo a rename. That's only ever found
-  of one that both drops and adds a label, on a chart that has had a rename. That the search finds just
-  the revisions that do undo one is only tested.
-- A rename is accepted exactly when it's based on the latest revision, which has `from` but not `to`,
-  and `to` is a label that a revision could have. It changes that one label and no magnitude, and only a
-  rename's revision has `renamed`.
-- Charts and revisions are saved as they were sent. A refused chart, revision or rename changes nothing.
-- A rename changes no estimate's current magnitude or limit, and brings back no orphaned estimate.
-- A renamed star's estimates follow the magnitude that later revisions give its new label, and are
-  orphaned while that label is missing. That's proved up to the chart's next rename of any star, and
-  only tested after it.
-- A report is accepted exactly when its comparison stars are on the chart's latest revision, it's within
-  the quota of a million and it's at most five minutes ahead of the clock. It's saved as it was sent,
-  and its current result starts out the same as its first.
-- An action is accepted exactly when the caller and the standing are those in the table of routes, and
-  it isn't an eleventh flag. A correction's report also has to be one that would be accepted as new. A
-  refused action changes nothing.
-- An action is saved with the reason that was sent. For a correction, it's only tested that the reason
-  and the report that are saved are the ones in the request.
+**These are proved of today's routes:**
 - Every route but the health check asks for a token.
-- No route loads all of a star's or an observer's estimates into memory at once. That's proved only in
-  part, by ruling out the store's usual calls for doing so.
+- An estimate is shown as it's saved, with a current result from its chart's latest revision. That's
+  the exact interpolation to the nearest thousandth, and a fainter-than report never gets a magnitude.
+- Each estimate is in exactly one night, and in one of its four counts. A night's average is the mean
+  of its active estimates' magnitudes, to the nearest thousandth, and it has none if there are none.
+- While the data doesn't change, pages of nights skip no night and repeat none.
+- A rename changes no estimate's current magnitude or limit, and brings back no orphaned estimate.
+- A revision or a rename is refused unless it's based on the latest revision.
+- A refused chart, revision, rename or action changes nothing.
 
-Where the proofs stop:
-- They take the store and HTTP libraries at their word, such as who a token belongs to.
-- They begin with a well-formed request that has been read, and end before the reply is written as JSON.
-- What's accepted or found is proved of the logbook's rules. That a route adds no refusal of its own
-  is only tested.
-- A valid request can still fail, through a panic, a full disk, or one of the server's limits on
-  memory, time and idempotency keys.
-- Finding every revision, following renamed stars, and a new estimate's two results agreeing all rely
-  on the saved data being consistent. That's proved of a new logbook and of every change to it, but
-  nothing checks it in data that was saved by an earlier build.
-- Pages of nights are proved to skip nothing only if the data doesn't change between them. A night
-  that's first observed between two requests is missed if it's before the cursor.
+The proofs take the store and HTTP libraries at their word. They begin once a request has been read,
+and end before its reply is written as JSON. Some assume that the saved data is consistent, which is
+proved of all that this build saves to a new logbook, but isn't checked in an earlier build's data. A
+valid request can still fail, through a panic, a full disk, or a limit on memory or time.
 
-Only tested:
-- Sign-in, the JSON of requests and replies, the rules for names and reasons, and idempotency keys.
-- Which status a refusal gets, and the order of the checks.
-- Which estimates or charts are on which page of their lists, and reading a chart's latest revision.
-- That a list refuses a query name that it doesn't take, and starts again for another list's cursor.
-- The spelling and the labels in the messages of `similar_star` and `undoes_rename`.
-- That a list with no `from` or `to` covers every night.
-- That a write's reply shows what it saved.
-- Which dropped star a label brings back after later renames, and that a renamed star keeps its place
-  in the chart's order.
-- That the memory for an average doesn't grow with its night.
-- That races, crashes and disk faults lose no acknowledged write.
+**These are only tested:**
+- Signing in, reading and writing JSON, idempotency keys, and the rules for names and reasons.
+- That a route accepts every valid request, which refusal it gives, and that a write's reply shows
+  what it saved. So is that a correction saves the report and the reason that were sent.
+- Which star a label means after several renames, and which revisions would undo a rename.
+- Reading a chart's latest revision, lists' queries, and which charts or estimates are on which page.
+- That an average takes little memory, and that races, crashes and disk faults lose no acknowledged write.
 
-The whole server is also compared with a plain model, on generated reports, actions, revisions,
-renames, crashes and pages. The quota is tested with a limit of 2, and not at its real size.
-
-On four cores, a million estimates with the longest labels took 390 MB of memory, or 690 MB if they
-were logged after both of their stars were renamed. Withdrawing them all with the longest reason added
-380 MB. Averaging them all in one night took 1.5 s, or 2.2 s on a chart that has had a rename, and no
-memory to speak of. A page for one `standing` may have to read all of its list's excluded estimates,
-which took 2 s for a million. A report that's sent with an idempotency key takes about 1 KB more for a
-day. Each user may use 100,000 keys in a day, and a write with a further key gets 429. A revision that
-both drops and adds a label goes back through its chart's revisions if any was a rename, which took
-under 0.1 s for 100,000 renames.
+The tests also compare the whole server with a plain model, on generated requests and crashes. They
+try the quota with a limit of 2, and not at its real size.

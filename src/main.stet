@@ -1,5 +1,5 @@
 // A logbook for estimates of variable stars' brightness. NOTES.md lists the rules that must always
-// hold, and README.md says how each is checked.
+// hold, and README.md says what's proved and what's only tested.
 
 import cores
 import settings
