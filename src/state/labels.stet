@@ -184,12 +184,13 @@ fn State.traded_label(self, name: Str, latest: Chart, next: Comparisons) -> (Tex
   if not latest.has_renames or dropped.is_empty() or added.is_empty() { return none }
 
   var lines = @labels.trace_back(name, dropped)
+  var earlier_revisions = @superseded.all().under(name).reversed()
   for revision in reverse 1..=latest.revision {
     renamed = if revision == latest.revision {
       latest.renamed
     } else {
-      @superseded.read((name, revision), chart => chart.renamed)
-        else panic("the rules keep every revision")
+      row = earlier_revisions.next() else panic("the rules keep every revision")
+      row.read(chart => chart.renamed)
     }
 
     rename = renamed else continue
