@@ -138,7 +138,8 @@ NOTES.md has the rules that must always hold, and the smaller ones that aren't g
 `stet prove --thorough` checks the proofs, and `stet test --thorough --scripts` runs the tests.
 
 **These are proved of every route that saves,** including any that's added later:
-- An estimate names the user who logged it and is never removed. Its report and first result never change.
+- An estimate names the user who logged it and is never removed. Its report and its first result
+  never change.
 - Only its observer withdraws or corrects an estimate, which is final, and only a reviewer flags or
   unflags it. Each action adds one entry to its history.
 - An estimate becomes corrected in the same change that logs its one replacement.
@@ -150,7 +151,7 @@ NOTES.md has the rules that must always hold, and the smaller ones that aren't g
   the exact interpolation to the nearest thousandth, and a fainter-than report never gets a magnitude.
 - Each estimate is in exactly one night, and in one of its four counts. A night's average is the mean
   of its active estimates' magnitudes, to the nearest thousandth, and it has none if there are none.
-- While the data doesn't change, pages of nights skip no night and repeat none.
+- While the data doesn't change, pages of nights have each observed night in their range once.
 - A rename changes no estimate's current magnitude or limit, and brings back no orphaned estimate.
 - A revision or a rename is refused unless it's based on the latest revision.
 - A refused chart, revision, rename or action changes nothing.
@@ -162,11 +163,12 @@ valid request can still fail, through a panic, a full disk, or a limit on memory
 
 **These are only tested:**
 - Signing in, reading and writing JSON, idempotency keys, and the rules for names and reasons.
-- That a route accepts every valid request, which refusal it gives, and that a write's reply shows
-  what it saved. So is that a correction saves the report and the reason that were sent.
+- That a route accepts every valid request, and which refusal it gives to the others.
+- That a write's reply shows what it saved, and that a correction saves what was sent.
 - Which star a label means after several renames, and which revisions would undo a rename.
-- Reading a chart's latest revision, lists' queries, and which charts or estimates are on which page.
-- That an average takes little memory, and that races, crashes and disk faults lose no acknowledged write.
+- Reading a chart's latest revision or a list's query, and which charts or estimates are on which page.
+- That an average takes little memory, and that races, crashes and disk faults lose no acknowledged
+  write.
 
 The tests also compare the whole server with a plain model, on generated requests and crashes. They
 try the quota with a limit of 2, and not at its real size.
